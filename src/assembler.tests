@@ -1,0 +1,80 @@
+const every_form = """
+  ; Each form of operand.
+  .define total, 0x10
+  .on serial, done
+  start: mov r1, -1      ; a comment
+         add sp, r2
+         load r3, [total]
+         store r0, [r4 + 2]
+         load r3, [r4]
+
+         input r5, noise
+         beq r5, ';', done
+  done:
+         jump start
+  """
+
+test "each form of operand" {
+  assembled = assemble(every_form)
+  expect assembled.code == [
+    Instruction { op: :mov, register: 1, constant: 0xffff_ffff },
+    Instruction { op: :add, register: 15, base: 2 },
+    Instruction { op: :load, register: 3, constant: 16 },
+    Instruction { op: :store, base: 4, constant: 2 },
+    Instruction { op: :load, register: 3, base: 4 },
+    Instruction { op: :input, register: 5, device: :noise },
+    Instruction { op: :beq, register: 5, constant: ';', target: 7 },
+    Instruction { op: :jump },
+  ]
+  expect assembled.handler(:timer) is none and assembled.handler(:serial) == 7
+  expect assembled.line_numbers == [4, 5, 6, 7, 8, 10, 11, 13]
+}
+
+test "a string is one instruction for each byte" {
+  code = assemble(`output "é; \"\\\n"`).code
+  expect code.all(instruction => instruction.op == :output)
+  expect code.map(instruction => u8(instruction.constant)) == "é; \"\\\n".bytes
+}
+
+fn mistake_in(source: Str) -> Text {
+  _ = assemble(source) catch e { return "{e.line_number}: {e.message}" }
+  "none"
+}
+
+test mistake_in {
+  ""                                  => "none"
+  "nop\nleap"                         => "2: there's no instruction 'leap'"
+  "nop r1"                            => "1: expected the line to end"
+  "mov r0, 1"                         => "1: r0 is always 0, and can't be written"
+  "mov r16, 1"                        => "1: expected a register"
+  "mov r1 1"                          => "1: expected ','"
+  "push 4294967295\npush -2147483648" => "none"
+  "push 4294967296"                   => "1: expected a name or a 32-bit number"
+  "push -2147483649"                  => "1: expected a name or a 32-bit number"
+  "push 'ab'"                         => "1: expected one byte between the quotes"
+  "output \"a"                        => "1: expected a closing quote"
+  `output "\q"`                       => "1: expected n, a quote or a backslash after the backslash"
+  "load r1, [r2"                      => "1: expected ']'"
+  "input r1, mouse"                   => "1: expected sensor, serial or noise"
+  "nop\njump away"                    => "2: 'away' isn't defined"
+  "jump end\nend:"                    => "1: there's no instruction at address 1"
+  "a: nop\na: nop"                    => "2: 'a' is already defined"
+  "r1: nop"                           => "1: 'r1' can't be a name"
+  ".define a, b"                      => "1: expected a number"
+  ".org 0"                            => "1: expected .define or .on"
+  ".on mouse, 0"                      => "1: expected timer or serial"
+  ".on timer, 0\n.on timer, 0"        => "2: timer already has a handler"
+}
+
+test "the longest program, and one that's too long" {
+  longest = "output \"{"x".repeat(65_535)}\""
+  expect assemble(longest).code.size == 65_535
+  expect mistake_in("{longest}\nnop") == "2: the machine holds only 65535 instructions"
+}
+
+test "damaged text is assembled or refused" (position: u16, byte: u8) {
+  var bytes = copy every_form.bytes
+  bytes[Int(position) % bytes.size] = byte
+  source = bytes.utf8_lossy()
+  _ = assemble(source) catch e { expect 1 <= e.line_number <= source.lines().size }
+}

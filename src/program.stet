@@ -1,0 +1,75 @@
+// The invented machine's instruction set, and a program that's ready to run.
+
+// An address counts instructions. The one just past the longest program has to fit as well.
+pub const max_instructions = 65_535
+pub type Address = u16
+
+pub const register_count = 16
+pub type Register = u8 where it < register_count
+
+// The assembler lets nothing write to r0, so a constant operand is just r0 plus that constant.
+pub const zero_register: Register = 0
+pub const stack_register: Register = 15
+
+// What `in` can read.
+pub type Device = sensor | serial | noise
+
+// What can interrupt the program.
+pub type Line = timer | serial
+
+// The kinds of operand. An instruction writes its `destination`, and only reads its `source`.
+pub type Operand = destination | source | value | memory | device | label
+
+pub table Op | operands: List<Operand> {
+  nop        | []
+  mov        | [:destination, :value]
+  add        | [:destination, :value]
+  sub        | [:destination, :value]
+  mul        | [:destination, :value]
+  div        | [:destination, :value]
+  rem        | [:destination, :value]
+  bit_and    | [:destination, :value]
+  bit_or     | [:destination, :value]
+  bit_xor    | [:destination, :value]
+  shl        | [:destination, :value]
+  shr        | [:destination, :value]
+  load       | [:destination, :memory]
+  store      | [:source, :memory]
+  push       | [:value]
+  pop        | [:destination]
+  jump       | [:label]
+  beq        | [:source, :value, :label]
+  bne        | [:source, :value, :label]
+  blt        | [:source, :value, :label]
+  bge        | [:source, :value, :label]
+  call       | [:label]
+  ret        | []
+  input      | [:destination, :device]
+  output     | [:value]
+  enable     | []
+  disable    | []
+  resume     | []
+  halt       | []
+  trap       | []
+}
+
+// A `value` or `memory` operand is the register `base` plus `constant`, so that running an
+// instruction never has to ask which form was written.
+pub data Instruction {
+  op: Op,
+  register: Register = 0,
+  base: Register = 0,
+  device: Device = :sensor,
+  constant: u32 = 0,
+  target: Address = 0,
+}
+
+pub type Code = List<Instruction> where it.size <= max_instructions
+
+pub data Program {
+  code: Code,
+  handlers: [Address?; 2] = [none, none],  // by Line
+  line_numbers: List<Int> = [],            // by Address, for messages
+}
+
+pub fn Program.handler(self, line: Line) -> Address? { @handlers[Int(line)] }
