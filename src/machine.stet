@@ -1,0 +1,188 @@
+// The processor. It does the same thing every time, except when its driver gives it an input or an
+// interrupt. It counts the branches that it takes, but not its instructions.
+import crc
+import fnv
+import ./memory { Memory, WordAddress }
+import ./program { Address, Code, Device, Instruction }
+
+// The point in a run just before the instruction at `address`, after that many taken branches.
+// Addresses only rise until a branch is taken, so no two points in a run have the same Position.
+pub data Position { branches: Int, address: Address }
+
+pub fn Position.is_before(self, other: Position) -> Bool {
+  @branches < other.branches or (@branches == other.branches and @address < other.address)
+}
+
+Position is Shown {
+  fn text(self) -> Text { "branch {@branches}, address {@address}" }
+}
+
+pub table Ending  | description: Str {
+  halted          | "halted"
+  trapped         | "reached a trap"
+  divided_by_zero | "divided by zero"
+  outside_memory  | "used an address outside memory"
+  outside_program | "ran outside its instructions"
+  not_in_handler  | "resumed outside a handler"
+}
+
+// Why the machine needs its driver. After `wants_input` or `ended`, the instruction hasn't run.
+pub type Exit =
+  | wants_input(Device)
+  | wrote(u8)
+  | unmasked  // An interrupt that has been waiting may now be accepted.
+  | ended(Ending)
+
+pub data Checksums { registers: u32, memory: u32, output: u32 }
+
+pub type Machine {
+  pub readonly position: Position,
+  pub readonly registers: [u32; program.register_count],
+  pub readonly memory: Memory,
+  is_enabled: Bool,
+  interrupted_at: Address?,  // where to resume, while a handler runs
+  output_hash: u32,
+}
+
+pub fn Machine.new() -> Machine {
+  var registers = [u32(0); program.register_count]
+  registers[program.stack_register] = memory.word_count
+  Machine {
+    position: Position { branches: 0, address: 0 },
+    registers,
+    memory: Memory.new(),
+    is_enabled: false,
+    interrupted_at: none,
+    output_hash: fnv.hash_32([]),
+  }
+}
+
+// Runs one instruction.
+pub inline fn Machine.step(edit self, code: Code) -> Exit? {
+  if @position.address >= code.size { return :ended(:outside_program) }
+  instruction = code[@position.address]
+  register = instruction.register
+  left = @registers[register]
+  right = @registers[instruction.base] +% instruction.constant
+
+  match instruction.op {
+    :nop => {}
+    :mov => @registers[register] = right
+    :add => @registers[register] = left +% right
+    :sub => @registers[register] = left -% right
+    :mul => @registers[register] = left *% right
+    :div => @registers[register] = left.checked_div(right) else return :ended(:divided_by_zero)
+    :rem => {
+      if right == 0 { return :ended(:divided_by_zero) }
+      @registers[register] = left % right
+    }
+    :bit_and => @registers[register] = left & right
+    :bit_or => @registers[register] = left | right
+    :bit_xor => @registers[register] = left ^ right
+    :shl => @registers[register] = if right < 32 { left <<% right } else { 0 }
+    :shr => @registers[register] = if right < 32 { left >> right } else { 0 }
+    :load => {
+      address = WordAddress.of(right) else return :ended(:outside_memory)
+      @registers[register] = @memory.words[address]
+    }
+    :store => {
+      address = WordAddress.of(right) else return :ended(:outside_memory)
+      @memory.store(address, left)
+    }
+    :push => if not @push(right) { return :ended(:outside_memory) }
+    :pop => {
+      value = @stack_top() else return :ended(:outside_memory)
+      @registers[program.stack_register] += 1
+      @registers[register] = value
+    }
+    :jump => return @branch(instruction.target)
+    :beq => if left == right { return @branch(instruction.target) }
+    :bne => if left != right { return @branch(instruction.target) }
+    :blt => if left < right { return @branch(instruction.target) }
+    :bge => if left >= right { return @branch(instruction.target) }
+    :call => {
+      if not @push(u32(@position.address) + 1) { return :ended(:outside_memory) }
+      return @branch(instruction.target)
+    }
+    :ret => {
+      target = @stack_top() else return :ended(:outside_memory)
+      if target >= code.size { return :ended(:outside_program) }
+      @registers[program.stack_register] += 1
+      return @branch(u16(target))
+    }
+    :input => return :wants_input(instruction.device)
+    :output => {
+      byte = u8.wrap(right)
+      @output_hash = fnv.hash_32([byte], @output_hash)
+      @position.address += 1
+      return :wrote(byte)
+    }
+    :enable => {
+      @is_enabled = true
+      @position.address += 1
+      return :unmasked
+    }
+    :disable => @is_enabled = false
+    :resume => {
+      target = @interrupted_at.take() else return :ended(:not_in_handler)
+      _ = @branch(target)
+      return :unmasked
+    }
+    :halt => return :ended(:halted)
+    :trap => return :ended(:trapped)
+  }
+
+  @position.address += 1
+  none
+}
+
+// Every transfer of control comes through here and is counted, even to and from a handler.
+// Otherwise a Position could come twice.
+inline fn Machine.branch(edit self, target: Address) -> Exit? {
+  @position = Position { branches: @position.branches + 1, address: target }
+  none
+}
+
+inline fn Machine.push(edit self, value: u32) -> Bool {
+  address = WordAddress.of(Int(@registers[program.stack_register]) - 1) else return false
+  @memory.store(address, value)
+  @registers[program.stack_register] = u32(address)
+  true
+}
+
+inline fn Machine.stack_top(self) -> u32? {
+  @memory.words[try WordAddress.of(@registers[program.stack_register])]
+}
+
+// The device that the next instruction reads, if it's an `input`.
+pub fn Machine.wanted_input(self, code: Code) -> Device? {
+  instruction = try code.get(@position.address)
+  if instruction.op == :input { instruction.device } else { none }
+}
+
+// Completes the `input` instruction that the machine is waiting at.
+pub fn Machine.give_input(edit self, code: Code, value: u32) {
+  require @wanted_input(code) is not none
+
+  @registers[code[@position.address].register] = value
+  @position.address += 1
+}
+
+pub fn Machine.accepts_interrupts(self) -> Bool { @is_enabled and @interrupted_at is none }
+
+pub fn Machine.interrupt(edit self, handler: Address) {
+  require @accepts_interrupts()
+
+  @interrupted_at = @position.address
+  _ = @branch(handler)
+}
+
+pub fn Machine.checksums(self) -> Checksums {
+  var bytes = [u8(0); 4 * program.register_count + 4]
+  for index, value in @registers { bytes.store_le32(4 * index, value) }
+
+  // The interrupt state counts as one more register.
+  resume_state = if @interrupted_at is some(address) { (u32(address) << 2) | 2 } else { 0 }
+  bytes.store_le32(4 * program.register_count, resume_state | u32(Int(@is_enabled)))
+  Checksums { registers: crc.crc32(0, bytes), memory: @memory.checksum(), output: @output_hash }
+}

@@ -1,0 +1,83 @@
+import ./assembler
+
+// Steps past output and unmasking, to the first input or ending.
+fn run(source: Str) -> (Machine, Exit) {
+  code = assembler.assemble(source.replace(" / ", "\n")).code
+  var machine = Machine.new()
+  loop {
+    if machine.step(code) is some(exit) and exit is :wants_input(_) | :ended(_) {
+      return (machine, exit)
+    }
+  }
+}
+
+fn r1_after(source: Str) -> u32 { run(source).0.registers[1] }
+
+test r1_after {
+  "mov r1, -1 / add r1, 3"                         => 2
+  "sub r1, 1"                                      => 0xffff_ffff
+  "mov r1, 0x10001 / mul r1, r1"                   => 0x2_0001
+  "mov r1, -1 / div r1, 2"                         => 0x7fff_ffff
+  "mov r1, 17 / rem r1, 5"                         => 2
+  "mov r1, 12 / bit_and r1, 10"                    => 8
+  "mov r1, 12 / bit_or r1, 10"                     => 14
+  "mov r1, 12 / bit_xor r1, 10"                    => 6
+  "mov r1, 3 / shl r1, 31"                         => 0x8000_0000
+  "mov r1, 3 / shl r1, 32"                         => 0
+  "mov r1, -1 / shr r1, 31"                        => 1
+  "mov r1, -1 / shr r1, 32"                        => 0
+  "mov r2, 9 / store r2, [r2 + 1] / load r1, [10]" => 9
+  "push 4 / push 5 / pop r1 / pop r1"              => 4
+  "call f / add r1, 1 / halt / f: mov r1, 6 / ret" => 7
+  "mov r1, -1 / blt r1, 1, end / mov r1, 0 / end: halt" => 0
+}
+
+fn ending_of(source: Str) -> Text {
+  (machine, exit) = run(source)
+  :ended(ending) = exit else return "waiting"
+  "{ending.name} at {machine.position}"
+}
+
+test ending_of {
+  ""                                    => "outside_program at branch 0, address 0"
+  "nop / trap"                          => "trapped at branch 0, address 1"
+  "div r1, 0"                           => "divided_by_zero at branch 0, address 0"
+  "rem r1, r2"                          => "divided_by_zero at branch 0, address 0"
+  "load r1, [16383] / load r1, [16384]" => "outside_memory at branch 0, address 1"
+  "store r1, [-1]"                      => "outside_memory at branch 0, address 0"
+  "pop r1"                              => "outside_memory at branch 0, address 0"
+  "ret"                                 => "outside_memory at branch 0, address 0"
+  "f: call f"                           => "outside_memory at branch 16384, address 0"
+  "push 2 / ret"                        => "outside_program at branch 0, address 1"
+  "resume"                              => "not_in_handler at branch 0, address 0"
+  "a: add r1, 1 / bne r1, 5, a / halt"  => "halted at branch 4, address 2"
+  "input r1, sensor"                    => "waiting"
+}
+
+test "a handler resumes at the interrupted instruction, and both transfers count as branches" {
+  code = assembler.assemble("enable\ninput r1, serial\nresume").code
+  var machine = Machine.new()
+  expect not machine.accepts_interrupts()
+  expect machine.step(code) == :unmasked and machine.accepts_interrupts()
+
+  machine.interrupt(2)
+  expect machine.position == Position { branches: 1, address: 2 }
+  expect not machine.accepts_interrupts()
+
+  expect machine.step(code) == :unmasked
+  expect machine.position == Position { branches: 2, address: 1 }
+
+  expect machine.step(code) == :wants_input(:serial)
+  machine.give_input(code, 9)
+  expect machine.registers[1] == 9 and machine.position.address == 2
+}
+
+test "each checksum covers its own part of the state" {
+  start = Machine.new().checksums()
+  for source in ["mov r14, 1", "enable", "store sp, [5]", "output 0"] {
+    sums = run(source).0.checksums()
+    expect (sums.registers != start.registers) == (source is "mov r14, 1" | "enable")
+    expect (sums.memory != start.memory) == (source == "store sp, [5]")
+    expect (sums.output != start.output) == (source == "output 0")
+  }
+}
