@@ -1,0 +1,153 @@
+// The binary log. Fixed-size numbers are little-endian, and a varint is LEB128.
+//
+//   header   "IRRL", a version byte, and the program's fingerprint in 4 bytes
+//   events   each a tag byte, the branches taken since the last event and the address as varints,
+//            and then what the tag calls for
+//   trailer  the CRC-32 of all that came before
+//
+// A tag's high four bits are the kind of event, and its low four say which one.
+//
+//   0x0n  input from Device n         the value, as a varint
+//   0x1n  interrupt on Line n
+//   0x20  checkpoint                  checksums of the registers, memory and output, 4 bytes each
+//   0x3n  the program's Ending n      the same checksums
+//   0x40  the recording was stopped   the same checksums
+//
+// A log's last event is one of the last two kinds, and no other is.
+import crc
+import cursor
+import leb128
+import ./machine { Checksums, Ending, Position }
+import ./program { Device, Line }
+
+const magic = "IRRL"
+const version: u8 = 1
+const header_size = 9
+const trailer_size = 4
+
+pub type Action =
+  | input(Device, u32)
+  | interrupt(Line)
+  | checkpoint(Checksums)
+  | finish(Ending?, Checksums)  // none if the program was still running
+
+pub data Event { position: Position, action: Action }
+
+pub table Unreadable | message: Str {
+  not_a_log          | "this isn't a log"
+  other_version      | "the log is in a format that this version doesn't know"
+  damaged            | "the log is damaged or cut short"
+  malformed          | "the log has an event that no recording could make"
+}
+
+// Builds a log a piece at a time, so that a long one needn't be held in memory.
+pub type Writer { pending: List<u8>, branches: Int = 0, crc_of_taken: u32 = 0 }
+
+pub fn Writer.new(fingerprint: u32) -> Writer {
+  Writer { pending: concat([magic, [version], fingerprint.le_bytes()]) }
+}
+
+pub fn Writer.add(edit self, event: Event) {
+  require event.position.branches >= @branches
+
+  put_event(edit @pending, event, @branches)
+  @branches = event.position.branches
+  if event.action is :finish(_, _) { @pending.put_le32(crc.crc32(@crc_of_taken, @pending)) }
+}
+
+// The bytes that have been added since the last call.
+pub fn Writer.take_bytes(edit self) -> List<u8> {
+  @crc_of_taken = crc.crc32(@crc_of_taken, @pending)
+  replace(edit @pending, [])
+}
+
+fn put_event(edit out: List<u8>, event: Event, earlier_branches: Int) {
+  out.push(tag_of(event.action))
+  leb128.put(edit out, u64(event.position.branches - earlier_branches))
+  leb128.put(edit out, event.position.address)
+  match event.action {
+    :input(_, value) => leb128.put(edit out, value)
+    :interrupt(_) => {}
+    :checkpoint(sums) | :finish(_, sums) => {
+      out.put_le32(sums.registers)
+      out.put_le32(sums.memory)
+      out.put_le32(sums.output)
+    }
+  }
+}
+
+fn tag_of(action: Action) -> u8 {
+  match action {
+    :input(device, _) => u8(Int(device))
+    :interrupt(line) => u8(0x10 + Int(line))
+    :checkpoint(_) => 0x20
+    :finish(some(ending), _) => u8(0x30 + Int(ending))
+    :finish(none, _) => 0x40
+  }
+}
+
+// A log whose every event has been checked. They stay encoded, which is several times smaller.
+pub type Log { pub readonly fingerprint: u32, encoded_events: [u8] }
+
+pub fn parse(bytes: [u8]) -> Log fails Unreadable {
+  if not bytes.starts_with(magic) { fail :not_a_log }
+  if bytes.size < header_size + trailer_size { fail :damaged }
+  if bytes[magic.size] != version { fail :other_version }
+  end = bytes.size - trailer_size
+  if bytes.load_le32(end) != crc.crc32(0, bytes[..end]) { fail :damaged }
+
+  encoded_events = bytes[header_size..end]
+  var input = cursor.new(encoded_events), previous = Position { branches: 0, address: 0 }
+  loop {
+    event = read_event(edit input, previous.branches) catch _ { fail :malformed }
+    if event.position.is_before(previous) { fail :malformed }
+    if event.action is :finish(_, _) { break }
+    previous = event.position
+  }
+
+  if not input.is_at_end() { fail :malformed }
+  Log { fingerprint: bytes.load_le32(magic.size + 1), encoded_events }
+}
+
+pub type Events { input: cursor.Cursor, branches: Int = 0 }
+
+pub fn Log.events(self) -> Events { Events { input: cursor.new(@encoded_events) } }
+
+pub Events is Iterator {
+  fn next(edit self) -> Event? {
+    if @input.is_at_end() { return none }
+    event = read_event(edit @input, @branches) catch _ { panic("parse has checked every event") }
+    @branches = event.position.branches
+    event
+  }
+}
+
+fn read_event(edit input: cursor.Cursor, earlier_branches: Int) -> Event {
+  tag = input.u8()
+  taken = Int.of(input.varint()) else fail Unreadable.malformed
+  branches = earlier_branches.checked_add(taken) else fail Unreadable.malformed
+  address = u16.of(input.varint()) else fail Unreadable.malformed
+  Event { position: Position { branches, address }, action: read_action(edit input, tag) }
+}
+
+fn read_action(edit input: cursor.Cursor, tag: u8) -> Action {
+  which = tag % 16
+  match tag {
+    0x00..=0x0f => {
+      device = Device.all.get(which) else fail Unreadable.malformed
+      :input(device, u32.of(input.varint()) else fail Unreadable.malformed)
+    }
+    0x10..=0x1f => :interrupt(Line.all.get(which) else fail Unreadable.malformed)
+    0x20 => :checkpoint(read_checksums(edit input))
+    0x30..=0x3f => {
+      ending = Ending.all.get(which) else fail Unreadable.malformed
+      :finish(ending, read_checksums(edit input))
+    }
+    0x40 => :finish(none, read_checksums(edit input))
+    else => fail Unreadable.malformed
+  }
+}
+
+fn read_checksums(edit input: cursor.Cursor) -> Checksums {
+  Checksums { registers: input.le32(), memory: input.le32(), output: input.le32() }
+}

@@ -1,0 +1,115 @@
+const sums = Checksums { registers: 1, memory: 2, output: 0x0403_0201 }
+const sum_bytes: List<u8> = [1, 0, 0, 0, 2, 0, 0, 0, 1, 2, 3, 4]
+
+fn at(branches: Int, address: u16, action: Action) -> Event {
+  Event { position: Position { branches, address }, action }
+}
+
+const sample: List<Event> = [
+  at(0, 3, :input(:noise, 300)),
+  at(200, 1, :interrupt(:serial)),
+  at(201, 9, :checkpoint(sums)),
+  at(201, 9, :finish(:trapped, sums)),
+]
+
+// Takes the bytes after each event, so the trailer has to cover pieces that are long gone.
+fn written(events: [Event]) -> List<u8> {
+  var writer = Writer.new(7), bytes = List<u8>()
+  for event in events {
+    writer.add(event)
+    bytes.append(writer.take_bytes())
+  }
+
+  bytes
+}
+
+// A log with the right header and trailer, whatever is between them.
+fn sealed(events: [u8]) -> List<u8> {
+  var bytes = concat(["IRRL", [1, 7, 0, 0, 0], events])
+  bytes.put_le32(crc.crc32(0, bytes))
+  bytes
+}
+
+test "the format, worked by hand" {
+  expect written(sample) == sealed(concat([
+    [0x02, 0, 3, 0xac, 0x02],
+    [0x11, 0xc8, 0x01, 1],
+    [0x20, 1, 9],
+    sum_bytes,
+    [0x31, 0, 9],
+    sum_bytes,
+  ]))
+}
+
+// Saved logs depend on the order in which these are declared.
+test "the numbers in tags" {
+  expect Device.all == [:sensor, :serial, :noise] and Line.all == [:timer, :serial]
+  expect Ending.all
+    == [:halted, :trapped, :divided_by_zero, :outside_memory, :outside_program, :not_in_handler]
+}
+
+test "events are read as they were written" (steps: List<(u32, u16, Action)>, ending: Ending?) {
+  var events = List<Event>(), branches = 0
+  for (gap, address, action) in steps {
+    if action is :finish(_, _) { continue }
+    branches += Int(gap) + 1
+    events.push(at(branches, address, action))
+  }
+
+  events.push(at(Int.max_value(), 65_535, :finish(ending, sums)))
+  bytes = written(events)
+  log = parse(bytes)
+  expect log.fingerprint == 7 and log.events().list() == events
+}
+
+test "a log that's cut short, or has any bit flipped, is refused" {
+  whole = written(sample)
+  for index in 0..whole.size {
+    expect parse(whole[..index]) fails :not_a_log | :damaged
+    for bit in 0..8 {
+      var bytes = copy whole
+      bytes[index] ^= u8(1) << bit
+      reason: Unreadable = match index {
+        0..=3 => :not_a_log
+        4 => :other_version
+        else => :damaged
+      }
+
+      expect refusal(bytes) == reason
+    }
+  }
+}
+
+fn refusal(bytes: [u8]) -> Unreadable? {
+  _ = parse(bytes) catch reason { return reason }
+  none
+}
+
+test "impossible events are refused, even with a good trailer" {
+  stop = concat([[0x40, 0, 5], sum_bytes])
+  expect refusal(sealed(stop)) is none
+  expect refusal(sealed([])) == :malformed
+  expect refusal(sealed(stop + stop)) == :malformed
+
+  most_branches = concat([[0x10], [u8(0xff); 8], [0x7f, 0]])
+  impossible: List<List<u8>> = [
+    [0x03, 0, 0, 0],                             // no such device
+    [0x12, 0, 0],                                // no such line
+    [0x50, 0, 0],                                // no such kind
+    [0x10, 0, 6],                                // later than the next event
+    [0x10, 0, 0x80, 0x80, 0x04],                 // a 17-bit address
+    [0x00, 0, 0, 0x80, 0x80, 0x80, 0x80, 0x10],  // a 33-bit value
+    most_branches + [0x10, 1, 0],
+  ]
+  for event in impossible { expect refusal(sealed(event + stop)) == :malformed }
+}
+
+test "any events that are accepted can be listed" (events: List<u8>) {
+  bytes = sealed(concat([events, [0x40, 1, 5], sum_bytes]))
+  log = parse(bytes) catch reason {
+    expect reason == :malformed
+    return
+  }
+
+  expect log.events().last()?.action is some(:finish(_, _))
+}
