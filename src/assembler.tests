@@ -78,3 +78,11 @@ test "damaged text is assembled or refused" (position: u16, byte: u8) {
   source = bytes.utf8_lossy()
   _ = assemble(source) catch e { expect 1 <= e.line_number <= source.lines().size }
 }
+
+test "a fingerprint follows the instructions and handlers, and not the text" {
+  original = assemble("a: mov r1, 2\njump a").fingerprint()
+  expect assemble("; same\nb:\n  mov r1, 0x2\n  jump b").fingerprint() == original
+  for changed in ["mov r1, 3\njump 0", "mov r1, 2\njump 1", ".on timer, 0\nmov r1, 2\njump 0"] {
+    expect assemble(changed).fingerprint() != original
+  }
+}

@@ -57,6 +57,17 @@ pub fn Machine.new() -> Machine {
   }
 }
 
+// Runs in simulated time, in which each instruction uses up one of `cycles`. It also stops once
+// `branch_limit` branches have been taken.
+pub fn Machine.run_for(edit self, code: Code, edit cycles: Size, branch_limit: Int) -> Exit? {
+  while cycles > 0 and @position.branches < branch_limit {
+    cycles -= 1
+    if @step(code) is some(exit) { return exit }
+  }
+
+  none
+}
+
 // Runs one instruction.
 pub inline fn Machine.step(edit self, code: Code) -> Exit? {
   if @position.address >= code.size { return :ended(:outside_program) }

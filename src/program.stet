@@ -1,4 +1,5 @@
 // The invented machine's instruction set, and a program that's ready to run.
+import crc
 
 // An address counts instructions. The one just past the longest program has to fit as well.
 pub const max_instructions = 65_535
@@ -73,3 +74,19 @@ pub data Program {
 }
 
 pub fn Program.handler(self, line: Line) -> Address? { @handlers[Int(line)] }
+
+// Tells whether a log was recorded with this program. Comments, names and layout don't count.
+pub fn Program.fingerprint(self) -> u32 {
+  var bytes = List<u8>()
+  for handler in @handlers {
+    bytes.put_le32(if handler is some(at) { u32(at) + 1 } else { 0 })
+  }
+
+  for each in @code {
+    bytes.extend([u8(Int(each.op)), each.register, each.base, u8(Int(each.device))])
+    bytes.put_le32(each.constant)
+    bytes.put_le16(each.target)
+  }
+
+  crc.crc32(0, bytes)
+}
