@@ -68,6 +68,15 @@ pub fn Machine.run_for(edit self, code: Code, edit cycles: Size, branch_limit: I
   none
 }
 
+// Runs until the machine is at `goal` or has gone past it.
+pub fn Machine.run_until(edit self, code: Code, goal: Position) -> Exit? {
+  while @position.is_before(goal) {
+    if @step(code) is some(exit) { return exit }
+  }
+
+  none
+}
+
 // Runs one instruction.
 pub inline fn Machine.step(edit self, code: Code) -> Exit? {
   if @position.address >= code.size { return :ended(:outside_program) }

@@ -1,0 +1,84 @@
+// Runs a program with a log in place of the devices.
+import ./event_log { Event, Log }
+import ./machine { Checksums, Ending, Machine, Position }
+import ./program { Device, Line, Program }
+
+// How a program can turn out not to be doing what the log's next event says.
+pub type Reason =
+  | unlogged_input(Device)
+  | ended(Ending)
+  | went_past
+  | no_input
+  | no_handler
+  | masked
+  | state_differs(logged: Checksums, found: Checksums)
+  | kept_running
+
+pub data Departure {
+  reason: Reason,
+  next_event: Event,
+  last_match: Position?,  // the last checkpoint that agreed
+}
+
+pub type Outcome = reproduced(Ending?) | departed(Departure)
+
+// Leaves `machine` where the replay stopped.
+pub fn replay(edit machine: Machine, program: Program, log: Log, print: fn(u8)) -> Outcome {
+  var last_match: Position? = none
+  for event in log.events() {
+    follow(edit machine, program, event, print) catch reason {
+      return :departed(Departure { reason, next_event: event, last_match })
+    }
+
+    if event.action is :checkpoint(_) { last_match = event.position }
+    if event.action is :finish(ending, _) { return :reproduced(ending) }
+  }
+
+  panic("a parsed log ends with a finish")
+}
+
+// Runs up to the event, and makes it happen.
+fn follow(edit machine: Machine, program: Program, event: Event, print: fn(u8)) fails Reason {
+  while machine.run_until(program.code, event.position) is some(exit) {
+    match exit {
+      :wrote(byte) => print(byte)
+      :unmasked => {}
+      :wants_input(device) => fail :unlogged_input(device)
+      :ended(ending) => fail :ended(ending)
+    }
+  }
+
+  if machine.position != event.position { fail :went_past }
+  match event.action {
+    :input(device, value) => {
+      wanted = machine.wanted_input(program.code) else fail :no_input
+      if wanted != device { fail :unlogged_input(wanted) }
+      machine.give_input(program.code, value)
+    }
+    :interrupt(line) => {
+      handler = program.handler(line) else fail :no_handler
+      if not machine.accepts_interrupts() { fail :masked }
+      machine.interrupt(handler)
+    }
+    :checkpoint(logged) => check_state(machine, logged)
+    :finish(ending, logged) => {
+      check_state(machine, logged)
+      if ending is some(expected) { check_ending(machine, program, expected) }
+    }
+  }
+}
+
+fn check_state(machine: Machine, logged: Checksums) fails Reason {
+  found = machine.checksums()
+  if found != logged { fail :state_differs(logged, found) }
+}
+
+// Tries the next instruction on a copy, so that a program that doesn't end goes no further.
+fn check_ending(machine: Machine, program: Program, expected: Ending) fails Reason {
+  var trial = copy machine
+  match trial.step(program.code) {
+    some(:ended(ending)) => if ending != expected { fail :ended(ending) }
+    some(:wants_input(device)) => fail :unlogged_input(device)
+    some(:wrote(_) | :unmasked) | none => fail :kept_running
+  }
+}

@@ -1,0 +1,100 @@
+import ./helpers { assembled, busy, recorded }
+import ./recorder { Settings }
+
+data Replayed { outcome: Outcome, output: List<u8>, machine: Machine }
+
+fn replayed(program: Program, log: [u8]) -> Replayed {
+  var machine = Machine.new(), output = List<u8>()
+  outcome = replay(edit machine, program, event_log.parse(log), byte => output.push(byte))
+  Replayed { outcome, output, machine }
+}
+
+// The handler prints the pass, and how far through it the loop had got.
+const counting_loop = """
+  .on timer, tick
+  enable
+  pass: add r1, 1 / mov r2, 1 / mov r2, 0 / jump pass
+  tick: output r1 / output r2 / store r1, [r1] / resume
+  """
+
+test "a replay has the recording's output and memory" (seed: Int) {
+  program = assembled(counting_loop)
+  recording = recorded(program, Settings { ..busy, seed })
+  again = replayed(program, recording.log)
+  expect again.outcome == :reproduced(none)
+  expect again.output == recording.output and again.output.size > 50
+  expect again.machine.memory.image() == recording.machine.memory.image()
+}
+
+test "an interrupt inside a loop lands on the pass and the instruction that the log gives" {
+  pass = each(1, 2, 200)
+  (address, seen) = each((1, [pass - 1, 0]), (2, [pass, 0]), (3, [pass, 1]), (4, [pass, 0]))
+  var writer = event_log.Writer.new(0)
+  writer.add(Event {
+    position: Position { branches: pass - 1, address: u16(address) },
+    action: :interrupt(:timer),
+  })
+
+  writer.add(Event {
+    position: Position { branches: 300, address: 1 },
+    action: :finish(none, Machine.new().checksums()),
+  })
+
+  output = replayed(assembled(counting_loop), writer.take_bytes()).output
+  expect output == [u8(seen[0]), u8(seen[1])]
+}
+
+// Records one program, and replays another.
+fn departure(original: Str, changed: Str) -> Text {
+  again = replayed(assembled(changed), recorded(assembled(original)).log)
+  :departed(found) = again.outcome else return "none"
+  if found.reason is :state_differs(_, _) { return "state at {again.machine.position}" }
+  "{found.reason} at {again.machine.position}"
+}
+
+test "input that the log doesn't hold stops the replay" {
+  asked = "unlogged_input(noise) at branch 0, address"
+  expect departure("nop / halt", "input r1, noise / halt") == "{asked} 0"
+  expect departure("nop / halt", "nop / input r1, noise") == "{asked} 1"
+  expect departure("input r1, sensor / halt", "input r1, noise / halt") == "{asked} 0"
+  expect departure("nop / input r1, noise / halt", "input r1, noise / nop / halt") == "{asked} 0"
+}
+
+test departure {
+  "mov r1, 2 / halt", "add r1, 2 / halt" => "none"
+  "mov r1, 2 / halt", "mov r1, 3 / halt" => "state at branch 0, address 1"
+  "output 1 / halt", "output 2 / halt"   => "state at branch 0, address 1"
+  "input r1, noise / halt", "nop / halt" => "no_input at branch 0, address 0"
+  "nop / halt", "trap / halt"            => "ended(trapped) at branch 0, address 0"
+  "halt", "trap"                         => "ended(trapped) at branch 0, address 0"
+  "trap", "output 1 / halt"              => "kept_running at branch 0, address 0"
+  "nop / halt", "a: jump a"              => "went_past at branch 1, address 0"
+}
+
+test "an interrupt isn't forced on a program that can't take it" {
+  original = ".on timer, 2 / enable / a: jump a / halt"
+  log = recorded(assembled(original), Settings { ..busy, branches_per_checkpoint: 1000 }).log
+  expect replayed(assembled(original.replace("enable", "nop")), log).outcome
+    is :departed(Departure { reason: :masked, .. })
+  expect replayed(assembled(original.replace("timer", "serial")), log).outcome
+    is :departed(Departure { reason: :no_handler, .. })
+}
+
+test "a change is found at the first checkpoint after it takes effect" {
+  pass = each(1, 10, 11, 57)
+  original = """
+    next: add r1, 1 / bne r1, {pass}, skip / store r0, [7]
+    skip: jump next
+    """
+  changed = assembled(original.replace("store r0", "store r1"))
+  :departed(found) =
+    replayed(changed, recorded(assembled(original)).log).outcome else panic("the change was missed")
+
+  // Each earlier pass takes two branches, and there's a checkpoint every ten.
+  last_good = 2 * (pass - 1) / 10 * 10
+  expect found.next_event.position.branches == last_good + 10
+  expect found.last_match?.branches == if last_good > 0 { some(last_good) } else { none }
+  expect found.reason is :state_differs(logged, now)
+    and logged.memory != now.memory
+    and logged.registers == now.registers
+}
