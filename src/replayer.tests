@@ -1,4 +1,7 @@
-import ./helpers { assembled, busy, recorded }
+import random
+import ./helpers { assembled, busy, events_in, recorded }
+import ./plain_machine
+import ./program { Instruction, Op }
 import ./recorder { Settings }
 
 data Replayed { outcome: Outcome, output: List<u8>, machine: Machine }
@@ -97,4 +100,96 @@ test "a change is found at the first checkpoint after it takes effect" {
   expect found.reason is :state_differs(logged, now)
     and logged.memory != now.memory
     and logged.registers == now.registers
+}
+
+// Records and replays the program, and compares both runs with the plain machine's.
+fn check_all_agree(program: Program, settings: Settings, cycles: Size) {
+  recording = recorded(program, settings, [cycles])
+  again = replayed(program, recording.log)
+  plain = plain_machine.run(program, events_in(recording.log), cycles)
+
+  expect again.outcome == :reproduced(plain.ending) and recording.ending == plain.ending
+  expect again.output == plain.output and recording.output == plain.output
+  for machine in [again.machine, recording.machine] {
+    expect machine.position == Position { branches: plain.branches, address: u16(plain.address) }
+    expect machine.registers.map(value => Int(value)) == plain.registers
+    expect machine.memory.image() == plain.image()
+  }
+}
+
+// Most instructions can't end the run, so that it lasts long enough to be interrupted often.
+fn random_instruction(edit rng: random.Rng, size: Int) -> Instruction {
+  var op = Op.all[rng.below(Op.all.size)]
+  while op is :halt | :trap | :ret | :resume | :disable and rng.chance(0.9) {
+    op = Op.all[rng.below(Op.all.size)]
+  }
+
+  is_constant = rng.chance(if op is :load | :store | :div | :rem { 0.95 } else { 0.4 })
+  Instruction {
+    op,
+    register: u8(rng.between(1, 4)),
+    base: if is_constant { 0 } else { u8(rng.between(1, 4)) },
+    device: Device.all[rng.below(3)],
+    constant: u32(rng.between(if is_constant { 1 } else { 0 }, 33)),
+    target: u16(rng.below(size)),
+  }
+}
+
+// A main loop of 16 random instructions, and two handlers of three.
+fn random_program(seed: Int) -> Program {
+  var rng = random.new(seed)
+  var code: List<Instruction> = [
+    Instruction { op: :mov, register: 15, constant: 20 + 1000 * u32(rng.below(2)) },
+    Instruction { op: :enable },
+  ]
+  for _ in 0..16 { code.push(random_instruction(edit rng, 19)) }
+  code.push(Instruction { op: :jump, target: 1 })
+  for _ in 0..2 {
+    for _ in 0..3 {
+      instruction = random_instruction(edit rng, 1)
+      code.push(Instruction { ..instruction, target: u16(code.size + 1) })
+    }
+
+    code.push(Instruction { op: :resume })
+  }
+
+  Program { code, handlers: [19, 23] }
+}
+
+test "random firmware replays exactly" (seed: Int, period: u8, interval: u8) {
+  settings = Settings {
+    seed,
+    timer_period: Int(period) % 40 + 1,
+    branches_per_checkpoint: Int(interval) + 1,
+  }
+
+  check_all_agree(random_program(seed), settings, 600)
+}
+
+test "the random firmware is interrupted often, and ends in many ways" {
+  var interrupts = 0, endings = Set<Ending?>()
+  for seed in 0..200 {
+    recording = recorded(random_program(seed), Settings { ..busy, seed }, [600])
+    interrupts += events_in(recording.log).count(event => event.action is :interrupt(_))
+    endings.add(recording.ending)
+  }
+
+  expect interrupts > 200 * 20 and endings.size >= 5
+}
+
+test "any program at all replays exactly" (program: Program, settings: Settings, cycles: u8) {
+  check_all_agree(program, settings, cycles)
+}
+
+test "a changed program departs, or else has the same output and memory" (seed: Int, index: u8) {
+  original = random_program(seed)
+  var changed = copy original, rng = random.stream(seed, 1)
+  changed.code[Int(index) % original.code.size] = random_instruction(edit rng, original.code.size)
+
+  recording = recorded(original, Settings { ..busy, seed }, [600])
+  again = replayed(changed, recording.log)
+  if again.outcome is :reproduced(ending) {
+    expect ending == recording.ending and again.output == recording.output
+    expect again.machine.memory.image() == recording.machine.memory.image()
+  }
 }
