@@ -3,14 +3,17 @@ import cli
 import io
 import ./assembler
 import ./devices
+import ./event_log
 import ./machine { Ending, Machine }
 import ./messages
 import ./program { Program }
 import ./recorder { Recorder }
+import ./replayer
 
 // Records a simulated program's inputs and interrupts, and replays them exactly.
 type Command =
   | record(program: cli.File, log: cli.File, RecordOptions)  // run with noisy devices, and log them
+  | replay(program: cli.File, log: cli.File, ReplayOptions)  // run again from the log alone
 
 data RecordOptions {
   seed: Int?,                                // repeat the devices' noise from an earlier run
@@ -20,14 +23,20 @@ data RecordOptions {
   memory: cli.File?,                         // save the final memory here
 }
 
+data ReplayOptions {
+  memory: cli.File?,  // save the memory here, as it is when the replay stops
+}
+
 Command is cli.Cli
 RecordOptions is cli.Cli
+ReplayOptions is cli.Cli
 
 // The command couldn't do its job, which is different from the simulated program failing.
 type Refusal { message: Text }
 
 const exit_program_failed: u8 = 1
 const exit_refused: u8 = 2
+const exit_departed: u8 = 3
 
 // The output and the log are written after each slice, which takes a few milliseconds.
 const slice_cycles = 1 << 20
@@ -47,6 +56,7 @@ fn main() -> u8 {
 fn run(command: Command) -> u8 {
   match command {
     :record(source, log, options) => record(source.path(), log.path(), options)
+    :replay(source, log, options) => replay(source.path(), log.path(), options)
   }
 }
 
@@ -84,6 +94,35 @@ fn record(source: Path, log: Path, options: RecordOptions) -> u8 {
   if options.memory is some(file) { save_memory(recording.machine, file.path(), source, log) }
   if output_error is some(error) { fail error }
   exit_code_for(ending)
+}
+
+fn replay(source: Path, log: Path, options: ReplayOptions) -> u8 {
+  program = load_program(source)
+  bytes = io.read(log)
+  parsed = parse_log(bytes, log)
+  if parsed.fingerprint != program.fingerprint() {
+    say("the log was recorded with another program")
+  }
+
+  var machine = Machine.new(), outcome: replayer.Outcome = :reproduced(none)
+  io.with_stdout(print => {
+    // If a byte is lost, with_stdout fails afterward.
+    outcome = replayer.replay(edit machine, program, parsed, byte => print([byte]) catch _ {})
+  })
+
+  match outcome {
+    :reproduced(ending) => say("replayed: {messages.ending_at(ending, machine.position, program)}")
+    :departed(departure) => {
+      for line in messages.explain(departure, machine.position, program) { say(line) }
+    }
+  }
+
+  if options.memory is some(file) { save_memory(machine, file.path(), source, log) }
+  if outcome is :reproduced(ending) { exit_code_for(ending) } else { exit_departed }
+}
+
+fn parse_log(bytes: [u8], log: Path) -> event_log.Log {
+  event_log.parse(bytes) catch reason { fail Refusal { message: "{log}: {reason.message}" } }
 }
 
 fn load_program(source: Path) -> Program {

@@ -1,6 +1,7 @@
 // These tests run the real main on a simulated computer.
 import server/scenarios {
   CommandResult, check_all_or_nothing, read_file, read_file_bytes, run_command, start_command,
+  write_file,
 }
 import ./helpers { events_in }
 
@@ -75,4 +76,70 @@ test "recording doesn't overwrite the program, or its own log" with scenarios {
 
 test "whatever fails, there's a whole log or none" with scenarios {
   with_tool(() => check_all_or_nothing("record hi.asm log --seed 1"))
+}
+
+// With this seed, the timer lands between the logger's load and its store.
+const record_failure = "record logger.asm log --seed 7"
+
+test "the rare failure is replayed" with scenarios {
+  with_tool(() => {
+    recorded = run_command("{record_failure} --memory before")
+    expect recorded.exit_code == 1 and recorded.stdout.ends_with(" lost a sample\n")
+    expect run_command("replay logger.asm log --memory after") == CommandResult {
+      exit_code: 1,
+      stdout: recorded.stdout,
+      stderr: "irr: replayed: the program reached a trap at branch 29621, address 44 (line 42)\n",
+    }
+
+    expect read_file_bytes("after") == read_file_bytes("before")
+  })
+}
+
+// Replays the failure with one piece of the logger changed, and returns the explanation's lines.
+fn explanation_with(original: Str, replacement: Str) -> List<Text> {
+  _ = run_command(record_failure)
+  write_file("changed.asm", logger.replace(original, replacement))
+  replayed = run_command("replay changed.asm log")
+  expect replayed.exit_code == 3
+  lines = replayed.stderr.lines().map(line => "{line.trim_prefix("irr: ")}")
+  expect lines[0] == "the log was recorded with another program"
+  copy lines[1..]
+}
+
+const second_nop = "nop                     ; ...and"
+
+test "a changed program is told where it departs" with scenarios {
+  with_tool(() => {
+    expect explanation_with(second_nop, "store r4, [9] ;") == [
+      "replay stopped at branch 2000, address 6 (line 17): the checksums differ for memory",
+      "the log's next event is at branch 2000, address 6 (line 17): checkpoint",
+      "the checksums last matched at branch 1000, address 1 (line 11)",
+    ]
+    expect explanation_with("div r2, 110", "div r2, 100")[0]
+      .ends_with("the checksums differ for registers and output")
+  })
+}
+
+test "a program that asks for input that the log doesn't hold is told so" with scenarios {
+  with_tool(() => {
+    expect explanation_with(second_nop, "input r5, noise ;") == [
+      "replay stopped at branch 979, address 16 (line 29): "
+        + "the program asks for noise input that the log doesn't hold",
+      "the log's next event is at branch 1000, address 1 (line 11): checkpoint",
+      "there was no earlier checkpoint",
+    ]
+  })
+}
+
+test "a log that can't be trusted is refused before anything runs" with scenarios {
+  with_tool(() => {
+    _ = run_command("record hi.asm log")
+    whole = read_file_bytes("log") else panic("there's no log")
+    write_file("short", whole[..20])
+    expect run_command("replay hi.asm short") == refused("short: the log is damaged or cut short")
+    expect run_command("replay hi.asm hi.asm") == refused("hi.asm: this isn't a log")
+
+    expect run_command("replay hi.asm log --memory log").exit_code == 2
+    expect read_file_bytes("log") == whole
+  })
 }

@@ -24,3 +24,14 @@ expect_text out usage
 
 expect_exit 0 "$PROGRAM" record "$examples/logger.asm" good.log --seed 2
 expect_text out ' ok'
+
+# With no seed, each run is different, and each is replayed exactly.
+for _ in 1 2 3 4 5 6 7 8 9 10; do
+  recorded_code=0
+  "$PROGRAM" record "$examples/logger.asm" run.log --memory before > recorded 2> err ||
+    recorded_code=$?
+  expect_text err 'recorded with seed'
+  expect_exit "$recorded_code" "$PROGRAM" replay "$examples/logger.asm" run.log --memory after
+  cmp recorded out
+  cmp before after
+done
