@@ -14,6 +14,7 @@ import ./replayer
 type Command =
   | record(program: cli.File, log: cli.File, RecordOptions)  // run with noisy devices, and log them
   | replay(program: cli.File, log: cli.File, ReplayOptions)  // run again from the log alone
+  | show(program: cli.File, log: cli.File)  // list the log's events, with their source lines
 
 data RecordOptions {
   seed: Int?,                                // repeat the devices' noise from an earlier run
@@ -57,6 +58,7 @@ fn run(command: Command) -> u8 {
   match command {
     :record(source, log, options) => record(source.path(), log.path(), options)
     :replay(source, log, options) => replay(source.path(), log.path(), options)
+    :show(source, log) => show(source.path(), log.path())
   }
 }
 
@@ -99,10 +101,7 @@ fn record(source: Path, log: Path, options: RecordOptions) -> u8 {
 fn replay(source: Path, log: Path, options: ReplayOptions) -> u8 {
   program = load_program(source)
   bytes = io.read(log)
-  parsed = parse_log(bytes, log)
-  if parsed.fingerprint != program.fingerprint() {
-    say("the log was recorded with another program")
-  }
+  parsed = parse_log(bytes, log, program)
 
   var machine = Machine.new(), outcome: replayer.Outcome = :reproduced(none)
   io.with_stdout(print => {
@@ -121,8 +120,25 @@ fn replay(source: Path, log: Path, options: ReplayOptions) -> u8 {
   if outcome is :reproduced(ending) { exit_code_for(ending) } else { exit_departed }
 }
 
-fn parse_log(bytes: [u8], log: Path) -> event_log.Log {
-  event_log.parse(bytes) catch reason { fail Refusal { message: "{log}: {reason.message}" } }
+fn show(source: Path, log: Path) -> u8 {
+  program = load_program(source)
+  bytes = io.read(log)
+  parsed = parse_log(bytes, log, program)
+  io.with_stdout(print => {
+    for event in parsed.events() { print("{messages.event_text(event, program)}\n") }
+  })
+
+  0
+}
+
+// Warns if the log is another program's. That's allowed, since it's how a change is examined.
+fn parse_log(bytes: [u8], log: Path, program: Program) -> event_log.Log {
+  parsed = event_log.parse(bytes) catch e { fail Refusal { message: "{log}: {e.message}" } }
+  if parsed.fingerprint != program.fingerprint() {
+    say("the log was recorded with another program")
+  }
+
+  parsed
 }
 
 fn load_program(source: Path) -> Program {

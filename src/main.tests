@@ -143,3 +143,17 @@ test "a log that can't be trusted is refused before anything runs" with scenario
     expect read_file_bytes("log") == whole
   })
 }
+
+test "show lists the events, and so the unlucky interrupt" with scenarios {
+  with_tool(() => {
+    _ = run_command(record_failure)
+    shown = run_command("show logger.asm log")
+    expect shown.exit_code == 0 and shown.stderr == ""
+
+    lines = shown.stdout.lines()
+    expect lines.size == events_in(read_file_bytes("log") else panic("there's no log")).size
+    expect lines.has("branch 550, address 45 (line 44): sensor input 2569")
+    expect lines.has("branch 3780, address 14 (line 27): timer interrupt")
+    expect lines.last() == "branch 29621, address 44 (line 42): the program reached a trap"
+  })
+}

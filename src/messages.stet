@@ -1,5 +1,5 @@
 // Puts endings, events and departures into words.
-import ./event_log { Action }
+import ./event_log { Action, Event }
 import ./machine { Checksums, Ending, Position }
 import ./program { Program }
 import ./replayer { Departure, Reason }
@@ -20,7 +20,6 @@ fn what_happened(ending: Ending?) -> Text {
 
 // Says why a replay stopped at `position`, what the log expected, and how far back to look.
 pub fn explain(departure: Departure, position: Position, program: Program) -> List<Text> {
-  next = departure.next_event
   last_match = match departure.last_match {
     some(matched) => "the checksums last matched at {place(matched, program)}"
     none => "there was no earlier checkpoint"
@@ -28,7 +27,7 @@ pub fn explain(departure: Departure, position: Position, program: Program) -> Li
 
   [
     "replay stopped at {place(position, program)}: {reason_text(departure.reason)}",
-    "the log's next event is at {place(next.position, program)}: {action_text(next.action)}",
+    "the log's next event is at {event_text(departure.next_event, program)}",
     last_match,
   ]
 }
@@ -52,6 +51,10 @@ fn differing_parts(logged: Checksums, found: Checksums) -> Text {
   if logged.memory != found.memory { parts.push("memory") }
   if logged.output != found.output { parts.push("output") }
   parts.join(" and ")
+}
+
+pub fn event_text(event: Event, program: Program) -> Text {
+  "{place(event.position, program)}: {action_text(event.action)}"
 }
 
 fn action_text(action: Action) -> Text {
