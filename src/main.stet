@@ -1,6 +1,8 @@
 // The command line, and all that touches files or the terminal.
 import cli
 import io
+import sockets
+import unix
 import ./assembler
 import ./devices
 import ./event_log
@@ -72,30 +74,49 @@ fn record(source: Path, log: Path, options: RecordOptions) -> u8 {
     branches_per_checkpoint: options.checksum_every,
   })
 
-  var ending: Ending? = none, output_error: io.Error? = none
+  stop = sockets.receive_signals([:int, :term, :hup], signals => {
+    run_and_save(edit recording, options.max_cycles, signals, log)
+  })
+
+  summary = messages.ending_at(stop.ending, recording.machine.position, program)
+  say("recorded with seed {seed}: {summary}")
+  if options.memory is some(file) { save_memory(recording.machine, file.path(), source, log) }
+  if stop.signal is some(signal) { Signals.exit_with_signal(signal) }
+  if stop.output_error is some(error) { fail error }
+  exit_code_for(stop.ending)
+}
+
+// Why a recording stopped. With none of these, it ran out of cycles.
+data Stop {
+  ending: Ending? = none,
+  signal: unix.SignalKind? = none,
+  output_error: io.Error? = none,
+}
+
+// A hang is a failure worth replaying too, so the log is finished whatever stops the run.
+fn run_and_save(
+  edit recording: Recorder,
+  max_cycles: Size?,
+  signals: sockets.SignalQueue,
+  log: Path,
+) -> Stop {
+  var stop = Stop {}, cycles_left = max_cycles, output = List<u8>()
   io.save_with(log, add_to_log => {
-    var cycles_left = options.max_cycles, output = List<u8>()
-    while ending is none and cycles_left != 0 and output_error is none {
+    while stop == Stop {} and cycles_left != 0 {
       cycles = min(slice_cycles, cycles_left else slice_cycles)
       cycles_left = cycles_left.map(left => Size(left - cycles))
-      ending = recording.run(cycles, edit output)
+      stop.ending = recording.run(cycles, edit output)
       add_to_log(recording.take_log())
-
-      // The log is still worth having if nobody is reading the output.
-      io.write_stdout(output) catch e { output_error = e }
+      io.write_stdout(output) catch e { stop.output_error = e }
       output.clear()
+      stop.signal = signals.next(wait: 0s)
     }
 
-    recording.finish(ending)
+    recording.finish(stop.ending)
     add_to_log(recording.take_log())
   })
 
-  say(
-    "recorded with seed {seed}: {messages.ending_at(ending, recording.machine.position, program)}"
-  )
-  if options.memory is some(file) { save_memory(recording.machine, file.path(), source, log) }
-  if output_error is some(error) { fail error }
-  exit_code_for(ending)
+  stop
 }
 
 fn replay(source: Path, log: Path, options: ReplayOptions) -> u8 {

@@ -35,3 +35,25 @@ for _ in 1 2 3 4 5 6 7 8 9 10; do
   cmp recorded out
   cmp before after
 done
+
+# A signal stops a program that hangs, and leaves a log that replays up to that point.
+cat > hang.asm <<'END'
+.on timer, tick
+      enable
+spin: add r1, 1
+      jump spin
+tick: output r1
+      store r1, [0]
+      resume
+END
+"$PROGRAM" record hang.asm hang.log --memory before --max-cycles 20000000000 > hung 2> err &
+recorder=$!
+while [ ! -s hung ] && kill -0 $recorder; do sleep 0.05; done
+kill -TERM $recorder
+code=0
+wait $recorder || code=$?
+[ $code = 143 ] || { echo "expected the signal to end the recording, but got $code"; exit 1; }
+expect_text err 'the program was stopped'
+expect_exit 0 "$PROGRAM" replay hang.asm hang.log --memory after
+cmp hung out
+cmp before after
