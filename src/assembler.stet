@@ -1,4 +1,6 @@
 // Turns assembly text into a Program. README.md describes the language.
+must only panic explicitly
+
 import scan
 import ./program { Address, Device, Instruction, Line, Op, Operand, Program, Register }
 
@@ -17,10 +19,12 @@ type Statement {
   target: Term = :number(0),
 }
 
+type Statements = List<Statement> where it.size <= program.max_instructions
+
 type Handler { label: Term, line_number: Int }
 
 type Assembler {
-  statements: List<Statement> = [],
+  statements: Statements = [],
   names: Map<Text, u32> = Map(),
   handlers: Map<Line, Handler> = Map(),
   line_number: Int = 0,

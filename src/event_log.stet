@@ -14,10 +14,12 @@
 //   0x40  the recording was stopped   the same checksums
 //
 // A log's last event is one of the last two kinds, and no other is.
+must only panic explicitly
+
 import crc
 import cursor
 import leb128
-import ./machine { Checksums, Ending, Position }
+import ./machine { BranchCount, Checksums, Ending, Position }
 import ./program { Device, Line }
 
 const magic = "IRRL"
@@ -41,7 +43,7 @@ pub table Unreadable | message: Str {
 }
 
 // Builds a log a piece at a time, so that a long one needn't be held in memory.
-pub type Writer { pending: List<u8>, branches: Int = 0, crc_of_taken: u32 = 0 }
+pub type Writer { pending: List<u8>, branches: BranchCount = 0, crc_of_taken: u32 = 0 }
 
 pub fn Writer.new(fingerprint: u32) -> Writer {
   Writer { pending: concat([magic, [version], fingerprint.le_bytes()]) }
@@ -61,7 +63,9 @@ pub fn Writer.take_bytes(edit self) -> List<u8> {
   replace(edit @pending, [])
 }
 
-fn put_event(edit out: List<u8>, event: Event, earlier_branches: Int) {
+fn put_event(edit out: List<u8>, event: Event, earlier_branches: BranchCount) {
+  require earlier_branches <= event.position.branches
+
   out.push(tag_of(event.action))
   leb128.put(edit out, u64(event.position.branches - earlier_branches))
   leb128.put(edit out, event.position.address)
@@ -109,7 +113,7 @@ pub fn parse(bytes: [u8]) -> Log fails Unreadable {
   Log { fingerprint: bytes.load_le32(magic.size + 1), encoded_events }
 }
 
-pub type Events { input: cursor.Cursor, branches: Int = 0 }
+pub type Events { input: cursor.Cursor, branches: BranchCount = 0 }
 
 pub fn Log.events(self) -> Events { Events { input: cursor.new(@encoded_events) } }
 
@@ -122,7 +126,7 @@ pub Events is Iterator {
   }
 }
 
-fn read_event(edit input: cursor.Cursor, earlier_branches: Int) -> Event {
+fn read_event(edit input: cursor.Cursor, earlier_branches: BranchCount) -> Event {
   tag = input.u8()
   taken = Int.of(input.varint()) else fail Unreadable.malformed
   branches = earlier_branches.checked_add(taken) else fail Unreadable.malformed
@@ -150,4 +154,16 @@ fn read_action(edit input: cursor.Cursor, tag: u8) -> Action {
 
 fn read_checksums(edit input: cursor.Cursor) -> Checksums {
   Checksums { registers: input.le32(), memory: input.le32(), output: input.le32() }
+}
+
+// An event is read back as it was written, and the reader stops where the writer did.
+pub fn event_reads_back(event: Event, earlier_branches: BranchCount, later: [u8]) -> Bool {
+  require earlier_branches <= event.position.branches
+  claim succeeds and result
+
+  var bytes = List<u8>()
+  put_event(edit bytes, event, earlier_branches)
+  bytes.extend(later)
+  var input = cursor.new(bytes)
+  read_event(edit input, earlier_branches) == event and input.rest == later
 }

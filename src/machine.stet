@@ -1,16 +1,26 @@
 // The processor. It does the same thing every time, except when its driver gives it an input or an
 // interrupt. It counts the branches that it takes, but not its instructions.
+must only panic explicitly
+
 import crc
 import fnv
 import ./memory { Memory, WordAddress }
 import ./program { Address, Code, Device, Instruction }
 
+pub type BranchCount = Int where it >= 0
+
 // The point in a run just before the instruction at `address`, after that many taken branches.
 // Addresses only rise until a branch is taken, so no two points in a run have the same Position.
-pub data Position { branches: Int, address: Address }
+pub data Position { branches: BranchCount, address: Address }
 
 pub fn Position.is_before(self, other: Position) -> Bool {
+  claim result == is_later(other, self)
+
   @branches < other.branches or (@branches == other.branches and @address < other.address)
+}
+
+spec fn is_later(later: Position, earlier: Position) -> Bool {
+  later.branches * 65_536 + later.address > earlier.branches * 65_536 + earlier.address
 }
 
 Position is Shown {
@@ -35,14 +45,20 @@ pub type Exit =
 
 pub data Checksums { registers: u32, memory: u32, output: u32 }
 
+pub type Registers = [u32; program.register_count]
+
 pub type Machine {
   pub readonly position: Position,
-  pub readonly registers: [u32; program.register_count],
+  pub readonly registers: Registers,
   pub readonly memory: Memory,
   is_enabled: Bool,
   interrupted_at: Address?,  // where to resume, while a handler runs
   output_hash: u32,
 }
+  // The position never goes back, and stays put only if nothing changes. So it names one state.
+  claim every method {
+    identical(self, old self) or is_later(@position, old @position)
+  }
 
 pub fn Machine.new() -> Machine {
   var registers = [u32(0); program.register_count]
@@ -79,6 +95,13 @@ pub fn Machine.run_until(edit self, code: Code, goal: Position) -> Exit? {
 
 // Runs one instruction.
 pub inline fn Machine.step(edit self, code: Code) -> Exit? {
+  // Either the instruction runs and the position moves on, or nothing changes.
+  claim if result is some(:wants_input(_) | :ended(_)) {
+    identical(self, old self)
+  } else {
+    is_later(@position, old @position)
+  }
+
   if @position.address >= code.size { return :ended(:outside_program) }
   instruction = code[@position.address]
   register = instruction.register
@@ -109,7 +132,7 @@ pub inline fn Machine.step(edit self, code: Code) -> Exit? {
       address = WordAddress.of(right) else return :ended(:outside_memory)
       @memory.store(address, left)
     }
-    :push => if not @push(right) { return :ended(:outside_memory) }
+    :push => if not push(edit @memory, edit @registers, right) { return :ended(:outside_memory) }
     :pop => {
       value = @stack_top() else return :ended(:outside_memory)
       @registers[program.stack_register] += 1
@@ -121,7 +144,10 @@ pub inline fn Machine.step(edit self, code: Code) -> Exit? {
     :blt => if left < right { return @branch(instruction.target) }
     :bge => if left >= right { return @branch(instruction.target) }
     :call => {
-      if not @push(u32(@position.address) + 1) { return :ended(:outside_memory) }
+      if not push(edit @memory, edit @registers, u32(@position.address) + 1) {
+        return :ended(:outside_memory)
+      }
+
       return @branch(instruction.target)
     }
     :ret => {
@@ -159,14 +185,16 @@ pub inline fn Machine.step(edit self, code: Code) -> Exit? {
 // Every transfer of control comes through here and is counted, even to and from a handler.
 // Otherwise a Position could come twice.
 inline fn Machine.branch(edit self, target: Address) -> Exit? {
-  @position = Position { branches: @position.branches + 1, address: target }
+  branches = @position.branches.checked_add(1) else panic("2^63 branches would take centuries")
+  @position = Position { branches, address: target }
   none
 }
 
-inline fn Machine.push(edit self, value: u32) -> Bool {
-  address = WordAddress.of(Int(@registers[program.stack_register]) - 1) else return false
-  @memory.store(address, value)
-  @registers[program.stack_register] = u32(address)
+// Returns false if the stack would leave memory.
+inline fn push(edit memory: Memory, edit registers: Registers, value: u32) -> Bool {
+  address = WordAddress.of(Int(registers[program.stack_register]) - 1) else return false
+  memory.store(address, value)
+  registers[program.stack_register] = u32(address)
   true
 }
 
@@ -176,6 +204,10 @@ inline fn Machine.stack_top(self) -> u32? {
 
 // The device that the next instruction reads, if it's an `input`.
 pub fn Machine.wanted_input(self, code: Code) -> Device? {
+  claim (result is not none)
+    == (@position.address < code.size and code[@position.address].op == :input)
+  claim if result is some(device) { device == code[@position.address].device }
+
   instruction = try code.get(@position.address)
   if instruction.op == :input { instruction.device } else { none }
 }
@@ -183,6 +215,8 @@ pub fn Machine.wanted_input(self, code: Code) -> Device? {
 // Completes the `input` instruction that the machine is waiting at.
 pub fn Machine.give_input(edit self, code: Code, value: u32) {
   require @wanted_input(code) is not none
+  claim @registers[code[old @position.address].register] == value
+  claim is_later(@position, old @position)
 
   @registers[code[@position.address].register] = value
   @position.address += 1
@@ -192,6 +226,8 @@ pub fn Machine.accepts_interrupts(self) -> Bool { @is_enabled and @interrupted_a
 
 pub fn Machine.interrupt(edit self, handler: Address) {
   require @accepts_interrupts()
+  claim @position.address == handler and @interrupted_at == old @position.address
+  claim is_later(@position, old @position)
 
   @interrupted_at = @position.address
   _ = @branch(handler)

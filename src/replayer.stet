@@ -1,4 +1,6 @@
 // Runs a program with a log in place of the devices.
+must only panic explicitly
+
 import ./event_log { Event, Log }
 import ./machine { Checksums, Ending, Machine, Position }
 import ./program { Device, Line, Program }
@@ -23,7 +25,8 @@ pub data Departure {
 pub type Outcome = reproduced(Ending?) | departed(Departure)
 
 // Leaves `machine` where the replay stopped.
-pub fn replay(edit machine: Machine, program: Program, log: Log, print: fn(u8)) -> Outcome {
+pub fn replay(edit machine: Machine, program: Program, log: Log, print: fn(u8)) -> Outcome
+    uses nothing {
   var last_match: Position? = none
   for event in log.events() {
     follow(edit machine, program, event, print) catch reason {
@@ -39,6 +42,31 @@ pub fn replay(edit machine: Machine, program: Program, log: Log, print: fn(u8)) 
 
 // Runs up to the event, and makes it happen.
 fn follow(edit machine: Machine, program: Program, event: Event, print: fn(u8)) fails Reason {
+  // An interrupt or an input happens only as it was logged, and at exactly its position.
+  claim before Machine.interrupt(interrupted, handler) {
+    interrupted.position == event.position
+      and event.action is :interrupt(line)
+      and program.handlers[Int(line)] == handler
+  }
+
+  claim before Machine.give_input(reader, _, value) {
+    reader.position == event.position
+      and event.action is :input(device, logged)
+      and value == logged
+      and reader.wanted_input(program.code) == device
+  }
+
+  // No event is skipped, and none happens twice.
+  claim if succeeds {
+    match event.action {
+      :input(_, _) => Machine.give_input.calls.size == 1
+      :interrupt(_) => Machine.interrupt.calls.size == 1
+      :checkpoint(logged) | :finish(_, logged) => {
+        machine.position == event.position and machine.checksums() == logged
+      }
+    }
+  }
+
   while machine.run_until(program.code, event.position) is some(exit) {
     match exit {
       :wrote(byte) => print(byte)
