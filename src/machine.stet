@@ -76,7 +76,12 @@ pub fn Machine.new() -> Machine {
 // Runs in simulated time, in which each instruction uses up one of `cycles`. It also stops once
 // `branch_limit` branches have been taken.
 pub fn Machine.run_for(edit self, code: Code, edit cycles: Size, branch_limit: Int) -> Exit? {
+  claim identical(self, after_steps(old self, code, old cycles - cycles))
+
   while cycles > 0 and @position.branches < branch_limit {
+    invariant cycles <= old cycles
+    invariant identical(self, after_steps(old self, code, old cycles - cycles))
+
     cycles -= 1
     if @step(code) is some(exit) { return exit }
   }
@@ -86,7 +91,39 @@ pub fn Machine.run_for(edit self, code: Code, edit cycles: Size, branch_limit: I
 
 // Runs until the machine is at `goal` or has gone past it.
 pub fn Machine.run_until(edit self, code: Code, goal: Position) -> Exit? {
+  // If some number of steps leads to the goal, as `run_for`'s did in the recording, the machine
+  // doesn't run past it, and arrives in the state that those steps give.
+  claim every count: Int {
+    if leads_to(goal, old self, code, count) {
+      not is_later(@position, goal)
+        and if result is none { identical(self, after_steps(old self, code, count)) }
+    }
+  }
+
+  prove every count: Int { is_same_or_later(after_steps(self, code, count), self) } by {
+    steps_only_advance(self, code, 0, count)
+  }
+
+  spec var steps = 0
   while @position.is_before(goal) {
+    invariant steps >= 0
+    invariant every count: Int {
+      if leads_to(goal, old self, code, count) {
+        identical(self, after_steps(old self, code, steps))
+          and is_same_or_later(after_steps(old self, code, count), self)
+      }
+    }
+
+    spec steps += 1
+    prove every count: Int {
+      if leads_to(goal, old self, code, count) {
+        is_same_or_later(after_steps(old self, code, count), after_steps(old self, code, steps))
+      }
+    } by {
+      steps_only_advance(old self, code, count, steps - 1)
+      steps_only_advance(old self, code, steps, count)
+    }
+
     if @step(code) is some(exit) { return exit }
   }
 
@@ -241,4 +278,36 @@ pub fn Machine.checksums(self) -> Checksums {
   resume_state = if @interrupted_at is some(address) { (u32(address) << 2) | 2 } else { 0 }
   bytes.store_le32(4 * program.register_count, resume_state | u32(Int(@is_enabled)))
   Checksums { registers: crc.crc32(0, bytes), memory: @memory.checksum(), output: @output_hash }
+}
+
+// The rest of this file is only for the proofs.
+
+// A branch count that can't grow is left alone, so that this is defined for every machine.
+fn stepped(machine: Machine, code: Code) -> Machine {
+  claim never panics
+  claim is_same_or_later(result, machine)
+
+  var next = copy machine
+  if machine.position.branches < Int.max_value() { _ = next.step(code) }
+  next
+}
+
+spec fn after_steps(machine: Machine, code: Code, count: Int) -> Machine {
+  if count <= 0 { machine } else { stepped(after_steps(machine, code, count - 1), code) }
+}
+
+spec fn leads_to(goal: Position, machine: Machine, code: Code, count: Int) -> Bool {
+  goal.branches < Int.max_value() and after_steps(machine, code, count).position == goal
+}
+
+spec fn is_same_or_later(later: Machine, earlier: Machine) -> Bool {
+  identical(later, earlier) or is_later(later.position, earlier.position)
+}
+
+proof fn steps_only_advance(machine: Machine, code: Code, fewer: Int, more: Int) {
+  claim if fewer <= more or fewer <= 0 {
+    is_same_or_later(after_steps(machine, code, more), after_steps(machine, code, fewer))
+  }
+
+  if more > fewer and more > 0 { steps_only_advance(machine, code, fewer, more - 1) }
 }
