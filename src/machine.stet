@@ -79,9 +79,6 @@ pub fn Machine.run_for(edit self, code: Code, edit cycles: Size, branch_limit: I
   claim identical(self, after_steps(old self, code, old cycles - cycles))
 
   while cycles > 0 and @position.branches < branch_limit {
-    invariant cycles <= old cycles
-    invariant identical(self, after_steps(old self, code, old cycles - cycles))
-
     cycles -= 1
     if @step(code) is some(exit) { return exit }
   }
@@ -100,9 +97,7 @@ pub fn Machine.run_until(edit self, code: Code, goal: Position) -> Exit? {
     }
   }
 
-  prove every count: Int { is_same_or_later(after_steps(self, code, count), self) } by {
-    steps_only_advance(self, code, 0, count)
-  }
+  prove every count: Int { is_same_or_later(after_steps(self, code, count), self) }
 
   spec var steps = 0
   while @position.is_before(goal) {
@@ -121,7 +116,6 @@ pub fn Machine.run_until(edit self, code: Code, goal: Position) -> Exit? {
       }
     } by {
       steps_only_advance(old self, code, count, steps - 1)
-      steps_only_advance(old self, code, steps, count)
     }
 
     if @step(code) is some(exit) { return exit }
