@@ -100,6 +100,7 @@ test "impossible events are refused, even with a good trailer" {
     [0x10, 0, 0x80, 0x80, 0x04],                 // a 17-bit address
     [0x00, 0, 0, 0x80, 0x80, 0x80, 0x80, 0x10],  // a 33-bit value
     most_branches + [0x10, 1, 0],
+    concat([[0x10], [u8(0x80); 9], [1, 0]]),  // 2^63 branches
   ]
   for event in impossible { expect refusal(sealed(event + stop)) == :malformed }
 }

@@ -157,3 +157,24 @@ test "show lists the events, and so the unlucky interrupt" with scenarios {
     expect lines.last() == "branch 29621, address 44 (line 42): the program reached a trap"
   })
 }
+
+table Change    | recorded: Str                        | replayed: Str               | reason: Str {
+  ends_early    | "nop\nhalt"                          | "trap"                      | "the program reached a trap, which it didn't do here when it was recorded"
+  skips_event   | "nop\nhalt"                          | "jump 0"                    | "the program branched past the next event without reaching it"
+  drops_input   | "input r1, noise"                    | "nop"                       | "the program doesn't ask for input here"
+  is_shorter    | "input r1, noise"                    | ""                          | "the program doesn't ask for input here"
+  runs_on       | "halt"                               | "nop"                       | "the program doesn't end here"
+  drops_handler | ".on timer, 2\nenable\njump 1\nhalt" | "enable\njump 1"            | "the program has no handler for the interrupt"
+  masks         | ".on timer, 2\nenable\njump 1\nhalt" | ".on timer, 0\nnop\njump 1" | "the program has interrupts masked here"
+}
+
+test "each other kind of departure is explained" with scenarios {
+  change = each(Change.all)
+  with_tool(() => {
+    write_file("old.asm", change.recorded)
+    write_file("new.asm", change.replayed)
+    _ = run_command("record old.asm log --timer-period 10")
+    replayed = run_command("replay new.asm log")
+    expect replayed.exit_code == 3 and replayed.stderr.lines()[1].ends_with(": {change.reason}")
+  })
+}
