@@ -18,3 +18,20 @@
    tells me where they last matched.
 5. A damaged log is refused. No log or program crashes the command.
 6. Recording never overwrites my program, and never leaves me with half a log.
+
+## Other rules
+- The seed isn't in the log. A seed gives the same run whatever `--checksum-every` is, so a failure
+  can be recorded again with finer checksums.
+- The timer is off by up to a quarter of its period. Serial bytes are lower-case letters and spaces,
+  and come at random, about half as often. A byte that isn't read is replaced by the next.
+- An interrupt that's raised again while it waits arrives once. The timer goes first if both wait.
+  A line with no handler never interrupts.
+- An instruction that fails changes nothing, and the run ends at its moment.
+- SIGINT, SIGTERM and SIGHUP finish the log, and then end the command by that signal. If the output's
+  reader has stalled, that waits until it reads or goes away.
+- If a recording's output can't be written, it stops, saves its log and exits with 2.
+- An existing log or memory file is replaced. `--memory` is refused, after the run, if it names the
+  program or the log.
+- Replay prints output as it goes, so a changed program's may be wrong before a checksum says so.
+  After a departure, `--memory` saves the memory as it was where the replay stopped.
+- A log is checked whole before anything runs, so no part of a damaged one is replayed.
