@@ -81,3 +81,47 @@ test "each checksum covers its own part of the state" {
     expect (sums.output != start.output) == (source == "output 0")
   }
 }
+
+test "the registers' checksum covers every bit of every register" {
+  start = Machine.new()
+  var seen = Set.of([start.checksums().registers])
+  for register in 0..16 {
+    for bit in 0..32 {
+      var changed = copy start
+      changed.registers[register] ^= u32(1) << bit
+      seen.add(changed.checksums().registers)
+    }
+  }
+
+  expect seen.size == 1 + 16 * 32
+}
+
+test "the registers' checksum covers the mask, and where a handler will resume" {
+  var machine = Machine.new(), seen = Set<u32>()
+  for is_enabled in [false, true] {
+    machine.is_enabled = is_enabled
+    machine.interrupted_at = none
+    seen.add(machine.checksums().registers)
+    for address in 0..65_536 {
+      machine.interrupted_at = u16(address)
+      seen.add(machine.checksums().registers)
+    }
+  }
+
+  expect seen.size == 2 * (1 + 65_536)
+}
+
+test "the output's checksum covers every byte, and their order" {
+  outputs = ["", "a", "b", "A", "aa", "ab", "ba", "bb", "abc", "bbc", "acc", "abd"]
+  sums = outputs.map(text => run("output \"{text}\"").0.checksums().output)
+  expect Set.of(sums).size == outputs.size
+}
+
+// A saved log only replays while its checksums are worked out in the same way. These values came
+// from Python's zlib.crc32, and from FNV-1a and SplitMix64 written out there.
+test "the checksums of a known state" {
+  var (machine, _) = run("mov r1, 7 / push 9 / output \"hi\" / enable")
+  machine.interrupt(0)
+  expect machine.checksums()
+    == Checksums { registers: 0xbe10_1ebf, memory: 0xa6f6_8130, output: 0x683a_f69a }
+}

@@ -23,3 +23,13 @@ test "the image has every word, lowest byte first" {
   memory.store(word_count - 1, 0x0403_0201)
   expect memory.image() == List.filled(65_532, u8(0)) + [1, 2, 3, 4]
 }
+
+test "the checksum covers every word, and every bit of one" {
+  var memory = Memory.new()
+  empty = memory.checksum()
+  for address in 0..word_count {
+    memory.store(address, u32(1) << (address % 32))
+    expect memory.checksum() != empty
+    memory.store(address, 0)
+  }
+}
