@@ -45,6 +45,34 @@ test "a masked interrupt waits, and arrives once, as soon as it's allowed" {
   expect interrupts.map(event => "{event.position}") == ["branch 99, address 3"]
 }
 
+fn interrupts_in(log: [u8]) -> List<Text> {
+  events_in(log).filter_map(event => {
+    if event.action is :interrupt(line) { some("{line} at {event.position}") } else { none }
+  })
+}
+
+// Both lines have been raised by the time that this unmasks them.
+const both_wait = """
+  wait: add r1, 1 / bne r1, 500, wait
+  enable / halt
+  handler: resume
+  """
+
+test "the timer goes first if both wait, and the serial line isn't forgotten" (seed: Int) {
+  program = assembled(".on serial, handler / .on timer, handler / {both_wait}")
+  log = recorded(program, Settings { ..busy, seed, timer_period: 200 }, [2000]).log
+  expect interrupts_in(log)[0] == "timer at branch 499, address 3"
+  expect interrupts_in(log).any(text => text.starts_with("serial"))
+}
+
+test "a line with no handler never interrupts, and doesn't hold up the other" (seed: Int) {
+  line = each(Line.all)
+  program = assembled(".on {line}, handler / {both_wait}")
+  log = recorded(program, Settings { ..busy, seed, timer_period: 200 }, [2000]).log
+  expect interrupts_in(log)[0] == "{line} at branch 499, address 3"
+  expect interrupts_in(log).all(text => text.starts_with(line.name))
+}
+
 test "checkpoints come at every multiple of the interval" (interval: u8, seed: Int) {
   every_nth = Int(interval) % 20 + 1
   settings = Settings { ..busy, seed, branches_per_checkpoint: every_nth }
