@@ -29,7 +29,8 @@
 - An instruction that fails changes nothing, and the run ends at its moment.
 - SIGINT, SIGTERM and SIGHUP finish the log, and then end the command by that signal. If the output's
   reader has stalled, that waits until it reads or goes away.
-- If a recording's output can't be written, it stops, saves its log and exits with 2.
+- If a recording's output can't be written, it stops, saves its log and exits with 2. `replay` and
+  `show` exit with 2 too, or quietly with 141 if the output's reader has gone away.
 - An existing log or memory file is replaced. `--memory` is refused, after the run, if it names the
   program or the log.
 - Replay prints output as it goes, so a changed program's may be wrong before a checksum says so.

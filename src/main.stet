@@ -116,6 +116,8 @@ fn run_and_save(
     add_to_log(recording.take_log())
   })
 
+  // A short run spends most of its time saving, and a signal that isn't read would be dropped.
+  stop.signal = stop.signal else signals.next(wait: 0s)
   stop
 }
 

@@ -1,7 +1,8 @@
 // These tests run the real main on a simulated computer.
+import file_details
 import server/scenarios {
-  CommandResult, check_all_or_nothing, read_file, read_file_bytes, run_command, start_command,
-  write_file,
+  CommandResult, check_all_or_nothing, check_concurrent, main_host, read_file, read_file_bytes,
+  run_command, start_command, write_file,
 }
 import ./helpers { events_in }
 
@@ -52,6 +53,33 @@ test "the log is finished and saved when the output's reader goes away" with sce
   })
 }
 
+test "a recording stops soon after its output's reader goes away" with scenarios {
+  with_tool(() => {
+    process = start_command("record forever.asm log --max-cycles {3 * slice_cycles}")
+    process.close_output()
+    expect process.wait_for_exit(1m) == 2
+    expect process.stderr().contains("was stopped at branch {slice_cycles / 2}, ")
+  })
+}
+
+// Computing takes no simulated time, so test/run.sh sends the signals that come in mid-run.
+test "a signal that comes during the save lets it finish, and then ends the command"
+    with scenarios {
+  (signal, exit_code) = each((unix.SignalKind.int, 130), (:term, 143), (:hup, 129))
+  with_tool(() => {
+    scenarios.set_disk_fault(:slow(1s))
+    process = start_command("record hi.asm log --memory before")
+    expect scenarios.becomes_true(1m, () => process.stdout() == "hi")
+    process.signal(signal)
+    expect process.wait_for_exit(1m) == exit_code
+
+    scenarios.set_disk_fault(:ok)
+    replayed = run_command("replay hi.asm log --memory after")
+    expect replayed.exit_code == 0 and replayed.stdout == "hi"
+    expect read_file_bytes("after") is some(after) and after == read_file_bytes("before")
+  })
+}
+
 test "mistakes in the command line or the program" with scenarios {
   with_tool(() => {
     expect run_command("record bad.asm log") == refused("bad.asm:2: there's no instruction 'leap'")
@@ -74,8 +102,40 @@ test "recording doesn't overwrite the program, or its own log" with scenarios {
   })
 }
 
+test "the program isn't overwritten through a link, or by a replay" with scenarios {
+  with_tool(() => {
+    main_host().run_function(() => file_details.make_symlink("hi.asm", "alias"))
+    expect run_command("record hi.asm alias") == refused("saving alias would overwrite hi.asm")
+    expect run_command("record alias hi.asm") == refused("saving hi.asm would overwrite alias")
+    expect run_command("record hi.asm log --memory alias").exit_code == 2
+    expect run_command("replay hi.asm log --memory hi.asm").exit_code == 2
+    expect read_file("hi.asm") == greeter
+  })
+}
+
 test "whatever fails, there's a whole log or none" with scenarios {
   with_tool(() => check_all_or_nothing("record hi.asm log --seed 1"))
+}
+
+test "whatever fails, an earlier log is kept or wholly replaced" with scenarios {
+  with_tool(() => {
+    _ = run_command("record forever.asm log --max-cycles 5")
+    check_all_or_nothing("record hi.asm log --seed 1")
+  })
+}
+
+test "an existing log and memory file are replaced" with scenarios {
+  with_tool(() => {
+    for name in ["log", "ram"] { write_file(name, "old".repeat(30_000)) }
+    expect run_command("record hi.asm log --memory ram").exit_code == 0
+    expect read_file_bytes("log")?.size == 28 and read_file_bytes("ram")?.size == 65_536
+  })
+}
+
+test "two recordings to one name leave one whole log" with scenarios {
+  with_tool(() => {
+    check_concurrent("record hi.asm log --seed 1", "record forever.asm log --seed 1 --max-cycles 5")
+  })
 }
 
 // With this seed, the timer lands between the logger's load and its store.
@@ -128,6 +188,25 @@ test "a program that asks for input that the log doesn't hold is told so" with s
       "the log's next event is at branch 1000, address 1 (line 11): checkpoint",
       "there was no earlier checkpoint",
     ]
+  })
+}
+
+test "after a departure, --memory saves the memory as it was where the replay stopped"
+    with scenarios {
+  with_tool(() => {
+    write_file("changed.asm", "mov r1, 7\nstore r1, [0]\ninput r2, noise\nstore r1, [1]\nhalt\n")
+    _ = run_command("record hi.asm log")
+    expect run_command("replay changed.asm log --memory ram").exit_code == 3
+    expect read_file_bytes("ram") == [7] + List.filled(65_535, u8(0))
+  })
+}
+
+test "a replay whose output's reader goes away ends as other filters do" with scenarios {
+  with_tool(() => {
+    _ = run_command("record hi.asm log")
+    process = start_command("replay hi.asm log")
+    process.close_output()
+    expect process.wait_for_exit(1m) == 141
   })
 }
 

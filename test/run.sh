@@ -46,14 +46,28 @@ tick: output r1
       store r1, [0]
       resume
 END
-"$PROGRAM" record hang.asm hang.log --memory before --max-cycles 20000000000 > hung 2> err &
-recorder=$!
-while [ ! -s hung ] && kill -0 $recorder; do sleep 0.05; done
-kill -TERM $recorder
-code=0
-wait $recorder || code=$?
-[ $code = 143 ] || { echo "expected the signal to end the recording, but got $code"; exit 1; }
-expect_text err 'the program was stopped'
-expect_exit 0 "$PROGRAM" replay hang.asm hang.log --memory after
-cmp hung out
-cmp before after
+
+# SIGHUP is left to src/main.tests, since it would be ignored here under nohup.
+for pair in INT:130 TERM:143; do
+  rm -f hung hang.log before
+  "$PROGRAM" record hang.asm hang.log --memory before --max-cycles 20000000000 > hung 2> err &
+  recorder=$!
+  while [ ! -s hung ] && kill -0 $recorder; do sleep 0.05; done
+  kill -"${pair%:*}" $recorder
+  code=0
+  wait $recorder || code=$?
+  [ $code = "${pair#*:}" ] || { echo "expected $pair to end the recording, but got $code"; exit 1; }
+  expect_text err 'the program was stopped'
+  expect_exit 0 "$PROGRAM" replay hang.asm hang.log --memory after
+  cmp hung out
+  cmp before after
+done
+
+# Output that can't be written is never reported as a success.
+if [ -w /dev/full ]; then
+  for command in record replay show; do
+    code=0
+    "$PROGRAM" $command "$examples/logger.asm" good.log > /dev/full 2> err || code=$?
+    [ $code = 2 ] || { echo "expected $command to fail on a full disk, but got $code"; exit 1; }
+  done
+fi
