@@ -19,8 +19,11 @@ pub fn Position.is_before(self, other: Position) -> Bool {
   @branches < other.branches or (@branches == other.branches and @address < other.address)
 }
 
-spec fn is_later(later: Position, earlier: Position) -> Bool {
-  later.branches * 65_536 + later.address > earlier.branches * 65_536 + earlier.address
+pub spec fn is_later(later: Position, earlier: Position) -> Bool { distance(earlier, later) > 0 }
+
+// It's at least the number of instructions between the two.
+pub spec fn distance(from: Position, to: Position) -> Int {
+  (to.branches - from.branches) * 65_536 + to.address - from.address
 }
 
 Position is Shown {
@@ -54,6 +57,7 @@ pub type Machine {
   is_enabled: Bool,
   interrupted_at: Address?,  // where to resume, while a handler runs
   output_hash: u32,
+  pub readonly printed: ProofOnly<List<u8>>,  // every byte of output so far
 }
   // The position never goes back, and stays put only if nothing changes. So it names one state.
   claim every method {
@@ -61,6 +65,8 @@ pub type Machine {
   }
 
 pub fn Machine.new() -> Machine {
+  claim result.printed.is_empty()
+
   var registers = [u32(0); program.register_count]
   registers[program.stack_register] = memory.word_count
   Machine {
@@ -70,6 +76,7 @@ pub fn Machine.new() -> Machine {
     is_enabled: false,
     interrupted_at: none,
     output_hash: fnv.hash_32([]),
+    printed: proof_only([]),
   }
 }
 
@@ -77,8 +84,14 @@ pub fn Machine.new() -> Machine {
 // `branch_limit` branches have been taken.
 pub fn Machine.run_for(edit self, code: Code, edit cycles: Size, branch_limit: Int) -> Exit? {
   claim identical(self, after_steps(old self, code, old cycles - cycles))
+  claim leads_to(old self, self, code) by { steps_lead_on(old self, code, old cycles - cycles) }
+  claim @printed == old @printed + bytes_written(result)
+  claim if result is some(:wants_input(device)) { @wanted_input(code) == device }
+  claim if result is some(:ended(ending)) { ends_with(self, code, ending) }
 
   while cycles > 0 and @position.branches < branch_limit {
+    invariant @printed == old @printed
+
     cycles -= 1
     if @step(code) is some(exit) { return exit }
   }
@@ -88,34 +101,25 @@ pub fn Machine.run_for(edit self, code: Code, edit cycles: Size, branch_limit: I
 
 // Runs until the machine is at `goal` or has gone past it.
 pub fn Machine.run_until(edit self, code: Code, goal: Position) -> Exit? {
-  // If some number of steps leads to the goal, as `run_for`'s did in the recording, the machine
-  // doesn't run past it, and arrives in the state that those steps give.
-  claim every count: Int {
-    if leads_to(goal, old self, code, count) {
-      not is_later(@position, goal)
-        and if result is none { identical(self, after_steps(old self, code, count)) }
+  // If the goal is on the machine's way, it stops short only to print or unmask, and is then still
+  // on its way to the same state. So however many calls it takes, it arrives in that state.
+  claim if state_at(goal, old self, code) is some(arrived) {
+    match result {
+      none => identical(self, arrived)
+      some(:wrote(_) | :unmasked) => identical(state_at(goal, self, code), some(arrived))
+      some(:wants_input(_) | :ended(_)) => false
     }
   }
 
-  prove every count: Int { is_same_or_later(after_steps(self, code, count), self) }
+  claim @printed == old @printed + bytes_written(result)
+  claim if result is some(:wrote(_) | :unmasked) {
+    is_later(goal, old @position) and is_later(@position, old @position)
+  }
 
-  spec var steps = 0
   while @position.is_before(goal) {
-    invariant steps >= 0
-    invariant every count: Int {
-      if leads_to(goal, old self, code, count) {
-        identical(self, after_steps(old self, code, steps))
-          and is_same_or_later(after_steps(old self, code, count), self)
-      }
-    }
-
-    spec steps += 1
-    prove every count: Int {
-      if leads_to(goal, old self, code, count) {
-        is_same_or_later(after_steps(old self, code, count), after_steps(old self, code, steps))
-      }
-    } by {
-      steps_only_advance(old self, code, count, steps - 1)
+    invariant @printed == old @printed
+    invariant if state_at(goal, old self, code) is some(arrived) {
+      identical(state_at(goal, self, code), some(arrived))
     }
 
     if @step(code) is some(exit) { return exit }
@@ -132,6 +136,9 @@ pub inline fn Machine.step(edit self, code: Code) -> Exit? {
   } else {
     is_later(@position, old @position)
   }
+
+  claim @printed == old @printed + bytes_written(result)
+  claim if result is some(:wants_input(device)) { @wanted_input(code) == device }
 
   if @position.address >= code.size { return :ended(:outside_program) }
   instruction = code[@position.address]
@@ -191,6 +198,7 @@ pub inline fn Machine.step(edit self, code: Code) -> Exit? {
     :output => {
       byte = u8.wrap(right)
       @output_hash = fnv.hash_32([byte], @output_hash)
+      @printed = proof_only(@printed + [byte])
       @position.address += 1
       return :wrote(byte)
     }
@@ -290,18 +298,55 @@ spec fn after_steps(machine: Machine, code: Code, count: Int) -> Machine {
   if count <= 0 { machine } else { stepped(after_steps(machine, code, count - 1), code) }
 }
 
-spec fn leads_to(goal: Position, machine: Machine, code: Code, count: Int) -> Bool {
-  goal.branches < Int.max_value() and after_steps(machine, code, count).position == goal
+// The state in which the machine reaches `goal` with no input or interrupt, if it does.
+pub spec fn state_at(goal: Position, machine: Machine, code: Code) -> Machine? {
+  decreases max(distance(machine.position, goal), 0)
+  claim if result is some(arrived) {
+    arrived.position == goal and is_same_or_later(arrived, machine)
+  }
+
+  if machine.position == goal { return machine }
+  next = stepped(machine, code)
+  is_on_its_way = is_later(goal, machine.position) and is_later(next.position, machine.position)
+  if is_on_its_way { state_at(goal, next, code) } else { none }
+}
+
+pub spec fn leads_to(earlier: Machine, later: Machine, code: Code) -> Bool {
+  identical(state_at(later.position, earlier, code), some(later))
+}
+
+// Whether the next instruction ends the run in this way.
+pub fn ends_with(machine: Machine, code: Code, ending: Ending) -> Bool {
+  claim never panics
+
+  var next = copy machine
+  machine.position.branches < Int.max_value() and next.step(code) == :ended(ending)
+}
+
+pub spec fn bytes_written(exit: Exit?) -> [u8] {
+  if exit is some(:wrote(byte)) { [byte] } else { [] }
 }
 
 spec fn is_same_or_later(later: Machine, earlier: Machine) -> Bool {
   identical(later, earlier) or is_later(later.position, earlier.position)
 }
 
-proof fn steps_only_advance(machine: Machine, code: Code, fewer: Int, more: Int) {
-  claim if fewer <= more or fewer <= 0 {
-    is_same_or_later(after_steps(machine, code, more), after_steps(machine, code, fewer))
-  }
+pub proof fn leads_on(first: Machine, second: Machine, third: Machine, code: Code) {
+  require leads_to(first, second, code), leads_to(second, third, code)
+  decreases max(distance(first.position, second.position), 0)
+  claim leads_to(first, third, code)
 
-  if more > fewer and more > 0 { steps_only_advance(machine, code, fewer, more - 1) }
+  if first.position != second.position { leads_on(stepped(first, code), second, third, code) }
+}
+
+// Counting instructions and running to a position are two ways to get the same state.
+proof fn steps_lead_on(machine: Machine, code: Code, count: Int) {
+  claim leads_to(machine, after_steps(machine, code, count), code)
+
+  if count > 0 {
+    steps_lead_on(machine, code, count - 1)
+    before = after_steps(machine, code, count - 1)
+    prove leads_to(before, stepped(before, code), code)
+    leads_on(machine, before, stepped(before, code), code)
+  }
 }
