@@ -16,10 +16,12 @@
 // A log's last event is one of the last two kinds, and no other is.
 must only panic explicitly
 
+part proofs/event_log
+
 import crc
 import cursor
 import leb128
-import ./machine { BranchCount, Checksums, Ending, Position }
+import ./machine { BranchCount, Checksums, Ending, Position, is_later }
 import ./program { Device, Line }
 
 const magic = "IRRL"
@@ -92,8 +94,14 @@ fn tag_of(action: Action) -> u8 {
 
 // A log whose every event has been checked. They stay encoded, which is several times smaller.
 pub type Log { pub readonly fingerprint: u32, encoded_events: [u8] }
+  claim is_whole(cursor.new(@encoded_events), start)
+
+const start = Position { branches: 0, address: 0 }
 
 pub fn parse(bytes: [u8]) -> Log fails Unreadable {
+  claim succeeds == is_log(bytes)
+  claim if succeeds { result.listed() == events_in(bytes) }
+
   if not bytes.starts_with(magic) { fail :not_a_log }
   if bytes.size < header_size + trailer_size { fail :damaged }
   if bytes[magic.size] != version { fail :other_version }
@@ -101,8 +109,10 @@ pub fn parse(bytes: [u8]) -> Log fails Unreadable {
   if bytes.load_le32(end) != crc.crc32(0, bytes[..end]) { fail :damaged }
 
   encoded_events = bytes[header_size..end]
-  var input = cursor.new(encoded_events), previous = Position { branches: 0, address: 0 }
+  var input = cursor.new(encoded_events), previous = start
   loop {
+    invariant is_whole(input, previous) == is_whole(cursor.new(encoded_events), start)
+
     event = read_event(edit input, previous.branches) catch _ { fail :malformed }
     if event.position.is_before(previous) { fail :malformed }
     if event.action is :finish(_, _) { break }
@@ -113,12 +123,41 @@ pub fn parse(bytes: [u8]) -> Log fails Unreadable {
   Log { fingerprint: bytes.load_le32(magic.size + 1), encoded_events }
 }
 
-pub type Events { input: cursor.Cursor, branches: BranchCount = 0 }
+// The header, the trailer and the events are all covered, in a log of any length.
+pub proof fn changed_byte_is_refused(bytes: [u8], at: Int, byte: u8) {
+  require is_log(bytes), 0 <= at < bytes.size, byte != bytes[at]
+  claim not is_log(bytes.with_item_at(at, byte))
 
-pub fn Log.events(self) -> Events { Events { input: cursor.new(@encoded_events) } }
+  end = bytes.size - trailer_size
+  changed = bytes.with_item_at(at, byte)
+  if at < end {
+    crc.crc32_shows_change(0, bytes[..end], at, byte)
+    prove changed[..end] == bytes[..end].with_item_at(at, byte)
+  } else {
+    prove changed[..end] == bytes[..end]
+  }
+}
+
+pub type Events { input: cursor.Cursor, branches: BranchCount = 0 }
+  claim @input.is_at_end() or is_whole(@input, Position { branches: @branches, address: 0 })
+
+pub fn Log.events(self) -> Events {
+  claim result.remaining() == @listed() and not @listed().is_empty()
+
+  Events { input: cursor.new(@encoded_events) }
+}
 
 pub Events is Iterator {
   fn next(edit self) -> Event? {
+    claim never panics
+    claim match result {
+      some(event) => {
+        (old self).remaining() == [event] + @remaining()
+          and (event.action is :finish(_, _)) == @remaining().is_empty()
+      }
+      none => (old self).remaining().is_empty()
+    }
+
     if @input.is_at_end() { return none }
     event = read_event(edit @input, @branches) catch _ { panic("parse has checked every event") }
     @branches = event.position.branches
@@ -127,6 +166,9 @@ pub Events is Iterator {
 }
 
 fn read_event(edit input: cursor.Cursor, earlier_branches: BranchCount) -> Event {
+  claim never panics
+  claim if succeeds { input.rest.size < old input.rest.size }
+
   tag = input.u8()
   taken = Int.of(input.varint()) else fail Unreadable.malformed
   branches = earlier_branches.checked_add(taken) else fail Unreadable.malformed
