@@ -45,28 +45,62 @@ pub table Unreadable | message: Str {
 }
 
 // Builds a log a piece at a time, so that a long one needn't be held in memory.
-pub type Writer { pending: List<u8>, branches: BranchCount = 0, crc_of_taken: u32 = 0 }
+pub type Writer {
+  pending: List<u8>,
+  branches: BranchCount = 0,
+  crc_of_taken: u32 = 0,
+  fingerprint: ProofOnly<u32>,
+  pub readonly events: ProofOnly<List<Event>> = proof_only([]),
+  pub readonly taken: ProofOnly<List<u8>> = proof_only([]),
+}
+  claim @taken + @pending == log_bytes(@fingerprint, @events)
+  claim is_in_order(@events) and @branches == last_position(@events).branches
+  claim @crc_of_taken == crc.crc32_of(0, @taken)
 
 pub fn Writer.new(fingerprint: u32) -> Writer {
-  Writer { pending: concat([magic, [version], fingerprint.le_bytes()]) }
+  claim result.events.is_empty() and result.taken.is_empty()
+
+  proof crc.crc32_of_concatenation(0, [], [])
+  Writer {
+    pending: concat([magic, [version], fingerprint.le_bytes()]),
+    fingerprint: proof_only(fingerprint),
+  }
 }
 
 pub fn Writer.add(edit self, event: Event) {
   require event.position.branches >= @branches
+  proved require not is_finished(@events) and not is_later(last_position(@events), event.position)
+  claim @events == old @events + [event] and @taken == old @taken
 
+  proof appends(@events, event, 0)
+  @events = proof_only(@events + [event])
   put_event(edit @pending, event, @branches)
   @branches = event.position.branches
+  proof crc.crc32_of_concatenation(0, @taken, @pending)
+  prove @taken + @pending == header(@fingerprint) + events_bytes(@events, 0)
   if event.action is :finish(_, _) { @pending.put_le32(crc.crc32(@crc_of_taken, @pending)) }
 }
 
 // The bytes that have been added since the last call.
 pub fn Writer.take_bytes(edit self) -> List<u8> {
+  claim @taken == old @taken + result and @events == old @events
+
+  // The pieces of a finished log make a file that's accepted, and is read as the same events.
+  claim if is_finished(@events) and @taken.size <= max_size {
+    is_log(@taken) and events_in(@taken) == @events
+  } by {
+    log_reads_back(@taken, @fingerprint, @events)
+  }
+
+  proof crc.crc32_of_concatenation(0, @taken, @pending)
+  @taken = proof_only(@taken + @pending)
   @crc_of_taken = crc.crc32(@crc_of_taken, @pending)
   replace(edit @pending, [])
 }
 
 fn put_event(edit out: List<u8>, event: Event, earlier_branches: BranchCount) {
   require earlier_branches <= event.position.branches
+  claim out == old out + event_bytes(event, earlier_branches)
 
   out.push(tag_of(event.action))
   leb128.put(edit out, u64(event.position.branches - earlier_branches))
@@ -168,6 +202,14 @@ pub Events is Iterator {
 fn read_event(edit input: cursor.Cursor, earlier_branches: BranchCount) -> Event {
   claim never panics
   claim if succeeds { input.rest.size < old input.rest.size }
+  claim every event: Event {
+    if earlier_branches <= event.position.branches
+        and (old input.rest).starts_with(event_bytes(event, earlier_branches)) {
+      succeeds
+        and result == event
+        and old input.rest == event_bytes(event, earlier_branches) + input.rest
+    }
+  }
 
   tag = input.u8()
   taken = Int.of(input.varint()) else fail Unreadable.malformed
@@ -177,6 +219,12 @@ fn read_event(edit input: cursor.Cursor, earlier_branches: BranchCount) -> Event
 }
 
 fn read_action(edit input: cursor.Cursor, tag: u8) -> Action {
+  claim every action: Action {
+    if tag == tag_of(action) and (old input.rest).starts_with(action_bytes(action)) {
+      succeeds and result == action and old input.rest == action_bytes(action) + input.rest
+    }
+  }
+
   which = tag % 16
   match tag {
     0x00..=0x0f => {
@@ -195,6 +243,12 @@ fn read_action(edit input: cursor.Cursor, tag: u8) -> Action {
 }
 
 fn read_checksums(edit input: cursor.Cursor) -> Checksums {
+  claim every sums: Checksums {
+    if (old input.rest).starts_with(checksums_bytes(sums)) {
+      succeeds and result == sums and old input.rest == checksums_bytes(sums) + input.rest
+    }
+  }
+
   Checksums { registers: input.le32(), memory: input.le32(), output: input.le32() }
 }
 

@@ -93,31 +93,50 @@ data Stop {
   output_error: io.Error? = none,
 }
 
-// A hang is a failure worth replaying too, so the log is finished whatever stops the run.
 fn run_and_save(
   edit recording: Recorder,
   max_cycles: Size?,
   signals: sockets.SignalQueue,
   log: Path,
 ) -> Stop {
-  var stop = Stop {}, cycles_left = max_cycles, output = List<u8>()
-  io.save_with(log, add_to_log => {
-    while stop == Stop {} and cycles_left != 0 {
-      cycles = min(slice_cycles, cycles_left else slice_cycles)
-      cycles_left = cycles_left.map(left => Size(left - cycles))
-      stop.ending = recording.run(cycles, edit output)
-      add_to_log(recording.take_log())
-      io.write_stdout(output) catch e { stop.output_error = e }
-      output.clear()
-      stop.signal = signals.next(wait: 0s)
-    }
+  proved require recording.log.events.is_empty()
 
-    recording.finish(stop.ending)
-    add_to_log(recording.take_log())
-  })
+  var stop = Stop {}
+  io.save_with(
+    log,
+    add_to_log => stop = run_to_end(edit recording, max_cycles, signals, add_to_log),
+  )
 
   // A short run spends most of its time saving, and a signal that isn't read would be dropped.
   stop.signal = stop.signal else signals.next(wait: 0s)
+  stop
+}
+
+// A hang is a failure worth replaying too, so the log is finished whatever stops the run.
+fn run_to_end(
+  edit recording: Recorder,
+  max_cycles: Size?,
+  signals: sockets.SignalQueue,
+  add_to_log: fn([u8]) fails io.Error,
+) -> Stop {
+  proved require recording.log.events.is_empty()
+  claim if succeeds { event_log.is_finished(recording.log.events) }
+
+  var stop = Stop {}, cycles_left = max_cycles, output = List<u8>()
+  while stop == Stop {} and cycles_left != 0 {
+    invariant not event_log.is_finished(recording.log.events)
+
+    cycles = min(slice_cycles, cycles_left else slice_cycles)
+    cycles_left = cycles_left.map(left => Size(left - cycles))
+    stop.ending = recording.run(cycles, edit output)
+    add_to_log(recording.take_log())
+    io.write_stdout(output) catch e { stop.output_error = e }
+    output.clear()
+    stop.signal = signals.next(wait: 0s)
+  }
+
+  recording.finish(stop.ending)
+  add_to_log(recording.take_log())
   stop
 }
 

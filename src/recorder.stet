@@ -1,7 +1,7 @@
 // Runs a program against the devices, and logs all that they do to it.
 import ./devices { Devices, Period }
-import ./event_log { Action, Event }
-import ./machine { Ending, Machine }
+import ./event_log { Action, Event, is_finished, last_position }
+import ./machine { Ending, Machine, is_later }
 import ./program { Line, Program }
 
 pub type Interval = Int where it >= 1
@@ -12,12 +12,15 @@ pub type Recorder {
   pub readonly machine: Machine,
   program: read Program,
   devices: Devices,
-  log: event_log.Writer,
+  pub readonly log: event_log.Writer,
   branches_per_checkpoint: Interval,
   next_checkpoint: Int,
 }
+  claim not is_later(last_position(@log.events), @machine.position)
 
 pub fn Recorder.new(program: Program, settings: Settings) -> Recorder {
+  claim result.log.events.is_empty()
+
   Recorder {
     machine: Machine.new(),
     program,
@@ -30,6 +33,9 @@ pub fn Recorder.new(program: Program, settings: Settings) -> Recorder {
 
 // Runs for that many more cycles, unless the program ends first.
 pub fn Recorder.run(edit self, cycles: Size, edit output: List<u8>) -> Ending? {
+  proved require not is_finished(@log.events)
+  claim not is_finished(@log.events)
+
   var cycles_left = cycles
   while cycles_left > 0 {
     @log_checkpoint_if_due()
@@ -58,6 +64,8 @@ pub fn Recorder.run(edit self, cycles: Size, edit output: List<u8>) -> Ending? {
 
 // Ends the log. `ending` is what `run` last returned.
 pub fn Recorder.finish(edit self, ending: Ending?) {
+  proved require not is_finished(@log.events)
+
   @log_here(:finish(ending, @machine.checksums()))
 }
 
@@ -65,6 +73,9 @@ pub fn Recorder.finish(edit self, ending: Ending?) {
 pub fn Recorder.take_log(edit self) -> List<u8> { @log.take_bytes() }
 
 fn Recorder.log_checkpoint_if_due(edit self) {
+  proved require not is_finished(@log.events)
+  claim not is_finished(@log.events)
+
   if @machine.position.branches < @next_checkpoint { return }
   @log_here(:checkpoint(@machine.checksums()))
   @next_checkpoint += @branches_per_checkpoint
@@ -72,6 +83,9 @@ fn Recorder.log_checkpoint_if_due(edit self) {
 
 // Returns whether the machine took one. The timer has priority.
 fn Recorder.deliver_interrupt(edit self) -> Bool {
+  proved require not is_finished(@log.events)
+  claim not is_finished(@log.events)
+
   if not @machine.accepts_interrupts() { return false }
   for line in Line.all {
     if @program.handler(line) is some(handler) and @devices.acknowledge(line) {
@@ -85,5 +99,7 @@ fn Recorder.deliver_interrupt(edit self) -> Bool {
 }
 
 fn Recorder.log_here(edit self, action: Action) {
+  proved require not is_finished(@log.events)
+
   @log.add(Event { position: @machine.position, action })
 }

@@ -1,11 +1,16 @@
 // What a log's bytes mean, for the claims on its reader and its writer. None of this runs.
 part of event_log
 
+// The most bytes that a list can hold.
+pub const max_size = 1 << 48
+
+// ## What's read
+
 // Whether the header and the trailer are right, and the events between them are whole.
 pub spec fn is_log(bytes: [u8]) -> Bool {
   end = bytes.size - trailer_size
   header_size <= end
-    and bytes.size <= 1 << 48
+    and bytes.size <= max_size
     and bytes.starts_with(magic)
     and bytes[magic.size] == version
     and bytes.load_le32(end) == crc.crc32_of(0, bytes[..end])
@@ -48,4 +53,98 @@ fn first_event(input: cursor.Cursor, earlier_branches: BranchCount) -> (Event, c
   var after = copy input
   event = read_event(edit after, earlier_branches) catch _ { return none }
   (event, after)
+}
+
+// ## What's written
+
+pub spec fn is_finished(events: [Event]) -> Bool {
+  events.last() is some(event) and event.action is :finish(_, _)
+}
+
+pub spec fn last_position(events: [Event]) -> Position {
+  if events.last() is some(event) { event.position } else { start }
+}
+
+spec fn is_in_order(events: [Event]) -> Bool {
+  every i in 1..events.size {
+    events[i - 1].action is not :finish(_, _)
+      and not is_later(events[i - 1].position, events[i].position)
+  }
+}
+
+spec fn log_bytes(fingerprint: u32, events: [Event]) -> [u8] {
+  body = header(fingerprint) + events_bytes(events, 0)
+  if is_finished(events) { body + word_bytes(crc.crc32_of(0, body)) } else { body }
+}
+
+spec fn header(fingerprint: u32) -> [u8] { magic.bytes + [version] + word_bytes(fingerprint) }
+
+spec fn events_bytes(events: [Event], earlier_branches: Int) -> [u8] {
+  first = events.first() else return []
+  event_bytes(first, earlier_branches) + events_bytes(events[1..], first.position.branches)
+}
+
+spec fn event_bytes(event: Event, earlier_branches: Int) -> [u8] {
+  [tag_of(event.action)]
+    + leb128.encoding(max(event.position.branches - earlier_branches, 0))
+    + leb128.encoding(event.position.address)
+    + action_bytes(event.action)
+}
+
+spec fn action_bytes(action: Action) -> [u8] {
+  match action {
+    :input(_, value) => leb128.encoding(value)
+    :interrupt(_) => []
+    :checkpoint(sums) | :finish(_, sums) => checksums_bytes(sums)
+  }
+}
+
+spec fn checksums_bytes(sums: Checksums) -> [u8] {
+  word_bytes(sums.registers) + word_bytes(sums.memory) + word_bytes(sums.output)
+}
+
+spec fn word_bytes(word: u32) -> [u8] {
+  [u8.wrap(word), u8.wrap(word >> 8), u8.wrap(word >> 16), u8.wrap(word >> 24)]
+}
+
+proof fn appends(events: [Event], event: Event, earlier_branches: Int) {
+  claim events_bytes(events + [event], earlier_branches)
+    == events_bytes(events, earlier_branches) + event_bytes(
+      event,
+      if events.is_empty() { earlier_branches } else { last_position(events).branches },
+    )
+
+  if events.first() is some(first) {
+    appends(events[1..], event, first.position.branches)
+    prove (events + [event])[1..] == events[1..] + [event]
+  }
+}
+
+// ## What's written is read back
+
+proof fn events_read_back(input: cursor.Cursor, events: [Event], previous: Position) {
+  require is_in_order(events), is_finished(events), not is_later(previous, events[0].position)
+  require input.rest == events_bytes(events, previous.branches)
+  decreases events.size
+  claim is_whole(input, previous) and events_from(input, previous.branches) == events
+
+  first = events[0]
+  prove input.rest.starts_with(event_bytes(first, previous.branches))
+  prove first_event(input, previous.branches) is some((event, rest))
+    and event == first
+    and rest.rest == events_bytes(events[1..], first.position.branches)
+  if events.size > 1 and first_event(input, previous.branches) is some((_, rest)) {
+    events_read_back(rest, events[1..], first.position)
+  }
+}
+
+proof fn log_reads_back(bytes: [u8], fingerprint: u32, events: [Event]) {
+  require bytes == log_bytes(fingerprint, events), bytes.size <= max_size
+  require is_in_order(events), is_finished(events)
+  claim is_log(bytes) and events_in(bytes) == events
+
+  end = bytes.size - trailer_size
+  prove bytes[..end] == header(fingerprint) + events_bytes(events, 0)
+  prove bytes[header_size..end] == events_bytes(events, 0)
+  events_read_back(cursor.new(bytes[header_size..end]), events, start)
 }
