@@ -2,7 +2,8 @@
 must only panic explicitly
 
 import ./event_log { Event, Log }
-import ./machine { Checksums, Ending, Machine, Position }
+import ./history { after_event, after_events }
+import ./machine { Checksums, Ending, Machine, Position, ends_with, state_at }
 import ./program { Device, Line, Program }
 
 // How a program can turn out not to be doing what the log's next event says.
@@ -27,8 +28,21 @@ pub type Outcome = reproduced(Ending?) | departed(Departure)
 // Leaves `machine` where the replay stopped.
 pub fn replay(edit machine: Machine, program: Program, log: Log, print: fn(u8)) -> Outcome
     uses nothing {
+  // If the log's events can happen to this program, the replay succeeds, and ends where they lead.
+  claim if after_events(old machine, program, log.listed()) is some(last) {
+    identical(machine, last)
+      and log.listed().last() is some(event)
+      and event.action is :finish(ending, _)
+      and result == :reproduced(ending)
+  }
+
   var last_match: Position? = none
   for event in log.events() {
+    invariant not _rest.remaining().is_empty() and _rest.remaining().last() == log.listed().last()
+    invariant if after_events(old machine, program, log.listed()) is some(last) {
+      identical(after_events(machine, program, _rest.remaining()), some(last))
+    }
+
     follow(edit machine, program, event, print) catch reason {
       return :departed(Departure { reason, next_event: event, last_match })
     }
@@ -42,6 +56,10 @@ pub fn replay(edit machine: Machine, program: Program, log: Log, print: fn(u8)) 
 
 // Runs up to the event, and makes it happen.
 fn follow(edit machine: Machine, program: Program, event: Event, print: fn(u8)) fails Reason {
+  claim if after_event(old machine, program, event) is some(next) {
+    succeeds and identical(machine, next)
+  }
+
   // An interrupt or an input happens only as it was logged, and at exactly its position.
   claim before Machine.interrupt(interrupted, handler) {
     interrupted.position == event.position
@@ -68,6 +86,10 @@ fn follow(edit machine: Machine, program: Program, event: Event, print: fn(u8)) 
   }
 
   while machine.run_until(program.code, event.position) is some(exit) {
+    invariant if state_at(event.position, old machine, program.code) is some(arrived) {
+      identical(state_at(event.position, machine, program.code), some(arrived))
+    }
+
     match exit {
       :wrote(byte) => print(byte)
       :unmasked => {}
@@ -103,6 +125,8 @@ fn check_state(machine: Machine, logged: Checksums) fails Reason {
 
 // Tries the next instruction on a copy, so that a program that doesn't end goes no further.
 fn check_ending(machine: Machine, program: Program, expected: Ending) fails Reason {
+  claim if ends_with(machine, program.code, expected) { succeeds }
+
   var trial = copy machine
   match trial.step(program.code) {
     some(:ended(ending)) => if ending != expected { fail :ended(ending) }
