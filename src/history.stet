@@ -1,7 +1,7 @@
 // What a list of events says about a run. The recorder proves that its log leads to its machine,
 // and the replayer that it goes where a log leads. None of this runs.
 import ./event_log { Action, Event }
-import ./machine { Machine, ends_with, state_at }
+import ./machine { Machine, ends_with, leads_to, state_at }
 import ./program { Address, Code, Program }
 
 // The state that the events lead to, or none if one of them can't happen.
@@ -25,6 +25,43 @@ pub spec fn after_action(here: Machine, program: Program, action: Action) -> Mac
     :finish(some(ending), sums) => {
       if here.checksums() == sums and ends_with(here, program.code, ending) { here } else { none }
     }
+  }
+}
+
+// Whether these are all the events that a run met on its way to this state.
+pub spec fn is_history(events: [Event], program: Program, machine: Machine) -> Bool {
+  after_events(Machine.new(), program, events) is some(last)
+    and leads_to(last, machine, program.code)
+}
+
+pub proof fn adds_steps(events: [Event], program: Program, earlier: Machine, later: Machine) {
+  require is_history(events, program, earlier), leads_to(earlier, later, program.code)
+  claim is_history(events, program, later)
+
+  if after_events(Machine.new(), program, events) is some(last) {
+    machine.leads_on(last, earlier, later, program.code)
+  }
+}
+
+pub proof fn adds_action(events: [Event], program: Program, here: Machine, action: Action) {
+  require is_history(events, program, here)
+  claim identical(
+    after_events(Machine.new(), program, events + [Event { position: here.position, action }]),
+    after_action(here, program, action),
+  )
+
+  adds_event(Machine.new(), program, events, Event { position: here.position, action })
+}
+
+proof fn adds_event(start: Machine, program: Program, events: [Event], event: Event) {
+  decreases events.size
+  claim if after_events(start, program, events) is some(last) {
+    identical(after_events(start, program, events + [event]), after_event(last, program, event))
+  }
+
+  if events.first() is some(first) and after_event(start, program, first) is some(next) {
+    adds_event(next, program, events[1..], event)
+    prove (events + [event])[1..] == events[1..] + [event]
   }
 }
 

@@ -6,7 +6,7 @@ import unix
 import ./assembler
 import ./devices
 import ./event_log
-import ./machine { Ending, Machine }
+import ./machine { Ending, Machine, ends_with }
 import ./messages
 import ./program { Program }
 import ./recorder { Recorder }
@@ -125,6 +125,9 @@ fn run_to_end(
   var stop = Stop {}, cycles_left = max_cycles, output = List<u8>()
   while stop == Stop {} and cycles_left != 0 {
     invariant not event_log.is_finished(recording.log.events)
+    invariant if stop.ending is some(ending) {
+      ends_with(recording.machine, recording.program.code, ending)
+    }
 
     cycles = min(slice_cycles, cycles_left else slice_cycles)
     cycles_left = cycles_left.map(left => Size(left - cycles))

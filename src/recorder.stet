@@ -1,8 +1,9 @@
 // Runs a program against the devices, and logs all that they do to it.
 import ./devices { Devices, Period }
 import ./event_log { Action, Event, is_finished, last_position }
-import ./machine { Ending, Machine, is_later }
-import ./program { Line, Program }
+import ./history { adds_action, adds_steps, after_events, is_history }
+import ./machine { Ending, Machine, ends_with, is_later }
+import ./program { Device, Line, Program }
 
 pub type Interval = Int where it >= 1
 
@@ -10,16 +11,19 @@ pub data Settings { seed: Int, timer_period: Period, branches_per_checkpoint: In
 
 pub type Recorder {
   pub readonly machine: Machine,
-  program: read Program,
+  pub readonly program: read Program,
   devices: Devices,
   pub readonly log: event_log.Writer,
   branches_per_checkpoint: Interval,
   next_checkpoint: Int,
 }
+  // The log has all that the devices did to the machine, and nothing else.
+  claim is_history(@log.events, @program, @machine)
   claim not is_later(last_position(@log.events), @machine.position)
 
 pub fn Recorder.new(program: Program, settings: Settings) -> Recorder {
-  claim result.log.events.is_empty()
+  claim result.log.events.is_empty() and result.log.taken.is_empty()
+  claim identical(result.program, program) and result.machine.printed.is_empty()
 
   Recorder {
     machine: Machine.new(),
@@ -34,25 +38,30 @@ pub fn Recorder.new(program: Program, settings: Settings) -> Recorder {
 // Runs for that many more cycles, unless the program ends first.
 pub fn Recorder.run(edit self, cycles: Size, edit output: List<u8>) -> Ending? {
   proved require not is_finished(@log.events)
-  claim not is_finished(@log.events)
+  claim not is_finished(@log.events) and @log.taken == old @log.taken
+  claim old @machine.printed + output[old output.size..] == @machine.printed
+  claim (old output).is_prefix_of(output)
+  claim if result is some(ending) { ends_with(@machine, @program.code, ending) }
 
   var cycles_left = cycles
   while cycles_left > 0 {
+    invariant not is_finished(@log.events) and @log.taken == old @log.taken
+    invariant (old output).is_prefix_of(output)
+    invariant old @machine.printed + output[old output.size..] == @machine.printed
+
     @log_checkpoint_if_due()
     if @deliver_interrupt() { continue }
 
     allowed = min(cycles_left, @devices.quiet_cycles())
     var unused: Size = allowed
+    spec earlier = @machine
     exit = @machine.run_for(@program.code, edit unused, @next_checkpoint)
+    proof adds_steps(@log.events, @program, earlier, @machine)
     @devices.pass_time(allowed - unused)
     cycles_left -= allowed - unused
 
     match exit {
-      some(:wants_input(device)) => {
-        value = @devices.read(device)
-        @log_here(:input(device, value))
-        @machine.give_input(@program.code, value)
-      }
+      some(:wants_input(device)) => @deliver_input(device)
       some(:wrote(byte)) => output.push(byte)
       some(:ended(ending)) => return ending
       some(:unmasked) | none => {}
@@ -65,8 +74,14 @@ pub fn Recorder.run(edit self, cycles: Size, edit output: List<u8>) -> Ending? {
 // Ends the log. `ending` is what `run` last returned.
 pub fn Recorder.finish(edit self, ending: Ending?) {
   proved require not is_finished(@log.events)
+  proved require if ending is some(how) { ends_with(@machine, @program.code, how) }
+  claim identical(after_events(Machine.new(), @program, @log.events), some(@machine))
+  claim @log.events.last() is some(event)
+    and event.action is :finish(logged, _)
+    and logged == ending
 
-  @log_here(:finish(ending, @machine.checksums()))
+  proof adds_action(@log.events, @program, @machine, :finish(ending, @machine.checksums()))
+  @log.add(@event(:finish(ending, @machine.checksums())))
 }
 
 // The next piece of the log.
@@ -77,7 +92,8 @@ fn Recorder.log_checkpoint_if_due(edit self) {
   claim not is_finished(@log.events)
 
   if @machine.position.branches < @next_checkpoint { return }
-  @log_here(:checkpoint(@machine.checksums()))
+  proof adds_action(@log.events, @program, @machine, :checkpoint(@machine.checksums()))
+  @log.add(@event(:checkpoint(@machine.checksums())))
   @next_checkpoint += @branches_per_checkpoint
 }
 
@@ -89,7 +105,8 @@ fn Recorder.deliver_interrupt(edit self) -> Bool {
   if not @machine.accepts_interrupts() { return false }
   for line in Line.all {
     if @program.handler(line) is some(handler) and @devices.acknowledge(line) {
-      @log_here(:interrupt(line))
+      proof adds_action(@log.events, @program, @machine, :interrupt(line))
+      @log.add(@event(:interrupt(line)))
       @machine.interrupt(handler)
       return true
     }
@@ -98,8 +115,14 @@ fn Recorder.deliver_interrupt(edit self) -> Bool {
   false
 }
 
-fn Recorder.log_here(edit self, action: Action) {
-  proved require not is_finished(@log.events)
+fn Recorder.deliver_input(edit self, device: Device) {
+  proved require not is_finished(@log.events) and @machine.wanted_input(@program.code) == device
+  claim not is_finished(@log.events)
 
-  @log.add(Event { position: @machine.position, action })
+  value = @devices.read(device)
+  proof adds_action(@log.events, @program, @machine, :input(device, value))
+  @log.add(@event(:input(device, value)))
+  @machine.give_input(@program.code, value)
 }
+
+fn Recorder.event(self, action: Action) -> Event { Event { position: @machine.position, action } }
