@@ -1,0 +1,36 @@
+// The main promise, about the real recorder, log and replayer. The command doesn't call this.
+import ./event_log
+import ./machine { Ending, Machine, ends_with }
+import ./program { Program }
+import ./recorder { Recorder, Settings }
+import ./replayer
+
+// Records for each of the numbers of cycles in turn, and replays the log's bytes.
+pub fn replays_exactly(program: Program, settings: Settings, slices: [Size]) -> ProofOnly<Bool> {
+  // The log is accepted, and the replay doesn't depart from it. It has the recording's ending
+  // and whole final state. Both machines have printed what the recorder handed out, and
+  // `replay` claims that it passes that on.
+  claim succeeds and result
+
+  var recorder = Recorder.new(program, settings), ending: Ending? = none
+  var log = List<u8>(), output = List<u8>()
+  for cycles in slices {
+    invariant log == recorder.log.taken and not event_log.is_finished(recorder.log.events)
+    invariant output == recorder.machine.printed and identical(recorder.program, program)
+    invariant if ending is some(how) { ends_with(recorder.machine, program.code, how) }
+
+    if ending is none { ending = recorder.run(cycles, edit output) }
+    log.append(recorder.take_log())
+  }
+
+  recorder.finish(ending)
+  log.append(recorder.take_log())
+
+  var machine = Machine.new()
+  outcome = replayer.replay(edit machine, program, event_log.parse(log), _ => {})
+  proof_only(
+    outcome == :reproduced(ending)
+      and identical(machine, recorder.machine)
+      and machine.printed == output
+  )
+}
