@@ -6,6 +6,8 @@ import ./program { Address, Code, Program }
 
 // The state that the events lead to, or none if one of them can't happen.
 pub spec fn after_events(start: Machine, program: Program, events: [Event]) -> Machine? {
+  claim if result is some(last) { start.printed.is_prefix_of(last.printed) }
+
   first = events.first() else return start
   after_events(try after_event(start, program, first), program, events[1..])
 }

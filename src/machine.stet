@@ -287,7 +287,7 @@ pub fn Machine.checksums(self) -> Checksums {
 // A branch count that can't grow is left alone, so that this is defined for every machine.
 fn stepped(machine: Machine, code: Code) -> Machine {
   claim never panics
-  claim is_same_or_later(result, machine)
+  claim is_same_or_later(result, machine) and machine.printed.is_prefix_of(result.printed)
 
   var next = copy machine
   if machine.position.branches < Int.max_value() { _ = next.step(code) }
@@ -302,7 +302,9 @@ spec fn after_steps(machine: Machine, code: Code, count: Int) -> Machine {
 pub spec fn state_at(goal: Position, machine: Machine, code: Code) -> Machine? {
   decreases max(distance(machine.position, goal), 0)
   claim if result is some(arrived) {
-    arrived.position == goal and is_same_or_later(arrived, machine)
+    arrived.position == goal
+      and is_same_or_later(arrived, machine)
+      and machine.printed.is_prefix_of(arrived.printed)
   }
 
   if machine.position == goal { return machine }

@@ -36,8 +36,17 @@ pub fn replay(edit machine: Machine, program: Program, log: Log, print: fn(u8)) 
       and result == :reproduced(ending)
   }
 
+  // It then prints every byte that the machine does, once and in order.
+  claim emit.calls.size == machine.printed.size - old machine.printed.size
+  claim before emit(byte, _) {
+    if after_events(old machine, program, log.listed()) is some(last) {
+      last.printed.get(old machine.printed.size + emit.calls.size) == byte
+    }
+  }
+
   var last_match: Position? = none
   for event in log.events() {
+    invariant emit.calls.size == machine.printed.size - old machine.printed.size
     invariant not _rest.remaining().is_empty() and _rest.remaining().last() == log.listed().last()
     invariant if after_events(old machine, program, log.listed()) is some(last) {
       identical(after_events(machine, program, _rest.remaining()), some(last))
@@ -58,6 +67,13 @@ pub fn replay(edit machine: Machine, program: Program, log: Log, print: fn(u8)) 
 fn follow(edit machine: Machine, program: Program, event: Event, print: fn(u8)) fails Reason {
   claim if after_event(old machine, program, event) is some(next) {
     succeeds and identical(machine, next)
+  }
+
+  claim emit.calls.size == machine.printed.size - old machine.printed.size
+  claim before emit(byte, _) {
+    if after_event(old machine, program, event) is some(next) {
+      next.printed.get(old machine.printed.size + emit.calls.size) == byte
+    }
   }
 
   // An interrupt or an input happens only as it was logged, and at exactly its position.
@@ -86,12 +102,13 @@ fn follow(edit machine: Machine, program: Program, event: Event, print: fn(u8)) 
   }
 
   while machine.run_until(program.code, event.position) is some(exit) {
+    invariant emit.calls.size == machine.printed.size - old machine.printed.size
     invariant if state_at(event.position, old machine, program.code) is some(arrived) {
       identical(state_at(event.position, machine, program.code), some(arrived))
     }
 
     match exit {
-      :wrote(byte) => print(byte)
+      :wrote(byte) => emit(byte, print)
       :unmasked => {}
       :wants_input(device) => fail :unlogged_input(device)
       :ended(ending) => fail :ended(ending)
@@ -117,6 +134,9 @@ fn follow(edit machine: Machine, program: Program, event: Event, print: fn(u8)) 
     }
   }
 }
+
+// A claim can't name a closure's calls, so all output goes through here.
+fn emit(byte: u8, print: fn(u8)) { print(byte) }
 
 fn check_state(machine: Machine, logged: Checksums) fails Reason {
   found = machine.checksums()
