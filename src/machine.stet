@@ -112,11 +112,13 @@ pub fn Machine.run_until(edit self, code: Code, goal: Position) -> Exit? {
   }
 
   claim @printed == old @printed + bytes_written(result)
+  claim if result is some(:wants_input(device)) { @wanted_input(code) == device }
   claim if result is some(:wrote(_) | :unmasked) {
     is_later(goal, old @position) and is_later(@position, old @position)
   }
 
   while @position.is_before(goal) {
+    decreases max(distance(@position, goal), 0)
     invariant @printed == old @printed
     invariant if state_at(goal, old self, code) is some(arrived) {
       identical(state_at(goal, self, code), some(arrived))

@@ -3,7 +3,7 @@ must only panic explicitly
 
 import ./event_log { Event, Log }
 import ./history { after_event, after_events }
-import ./machine { Checksums, Ending, Machine, Position, ends_with, state_at }
+import ./machine { Checksums, Ending, Machine, Position, distance, ends_with, state_at }
 import ./program { Device, Line, Program }
 
 // How a program can turn out not to be doing what the log's next event says.
@@ -44,8 +44,28 @@ pub fn replay(edit machine: Machine, program: Program, log: Log, print: fn(u8)) 
     }
   }
 
+  // With any program, it follows the events in order, and stops at the first that doesn't fit.
+  claim before follow(_, _, event, _) {
+    follow never failed and log.listed().get(follow.calls.size) == event
+  }
+
+  claim match result {
+    :reproduced(_) => follow never failed and follow.calls.size == log.listed().size
+    :departed(departure) => {
+      index = follow.calls.size - 1
+      (any follow(_, _, _, _) failed reason { reason == departure.reason })
+        and log.listed().get(index) == departure.next_event
+        and departure.last_match == last_checkpoint(log.listed(), index)
+    }
+  }
+
+  claim never panics except [Machine.branch]
+
   var last_match: Position? = none
   for event in log.events() {
+    invariant follow never failed and follow.calls.size <= log.listed().size
+    invariant _rest.remaining() == log.listed()[follow.calls.size..]
+    invariant last_match == last_checkpoint(log.listed(), follow.calls.size)
     invariant emit.calls.size == machine.printed.size - old machine.printed.size
     invariant not _rest.remaining().is_empty() and _rest.remaining().last() == log.listed().last()
     invariant if after_events(old machine, program, log.listed()) is some(last) {
@@ -61,6 +81,12 @@ pub fn replay(edit machine: Machine, program: Program, log: Log, print: fn(u8)) 
   }
 
   panic("a parsed log ends with a finish")
+}
+
+// Where the last checkpoint is, among that many of the first events.
+spec fn last_checkpoint(events: [Event], count: Int) -> Position? {
+  event = try events.get(count - 1)
+  if event.action is :checkpoint(_) { event.position } else { last_checkpoint(events, count - 1) }
 }
 
 // Runs up to the event, and makes it happen.
@@ -101,7 +127,14 @@ fn follow(edit machine: Machine, program: Program, event: Event, print: fn(u8)) 
     }
   }
 
+  // What it says of an input or of the checksums is true of the machine where it stopped.
+  claim if fails :unlogged_input(device) { machine.wanted_input(program.code) == device }
+  claim if fails :state_differs(logged, found) {
+    machine.position == event.position and found == machine.checksums() and found != logged
+  }
+
   while machine.run_until(program.code, event.position) is some(exit) {
+    decreases max(distance(machine.position, event.position), 0)
     invariant emit.calls.size == machine.printed.size - old machine.printed.size
     invariant if state_at(event.position, old machine, program.code) is some(arrived) {
       identical(state_at(event.position, machine, program.code), some(arrived))
@@ -146,6 +179,8 @@ fn check_state(machine: Machine, logged: Checksums) fails Reason {
 // Tries the next instruction on a copy, so that a program that doesn't end goes no further.
 fn check_ending(machine: Machine, program: Program, expected: Ending) fails Reason {
   claim if ends_with(machine, program.code, expected) { succeeds }
+  claim if fails :unlogged_input(device) { machine.wanted_input(program.code) == device }
+  claim never fails :state_differs(_, _)
 
   var trial = copy machine
   match trial.step(program.code) {

@@ -34,3 +34,11 @@ pub fn replays_exactly(program: Program, settings: Settings, slices: [Size]) -> 
       and machine.printed == output
   )
 }
+
+// A replay of any log with any program comes to an end, unless printing waits forever.
+pub fn replay_ends(program: Program, log: event_log.Log) -> replayer.Outcome {
+  claim terminates
+
+  var machine = Machine.new()
+  replayer.replay(edit machine, program, log, _ => {})
+}
