@@ -15,6 +15,7 @@ pub type Devices {
   is_raised: [Bool; 2] = [false, false],  // by Line
   received_byte: u8 = 0,
 }
+  claim @now >= 0 and @next_due.all(due => 0 <= due - @now <= 4 * @timer_period)
 
 pub fn Devices.new(seed: Int, timer_period: Period) -> Devices {
   var devices = Devices { rng: random.new(seed), timer_period }
@@ -30,7 +31,7 @@ fn Devices.schedule(edit self, line: Line) {
     :serial => 1 + @rng.below(4 * @timer_period)
   }
 
-  @next_due[Int(line)] = @now + gap
+  @next_due[Int(line)] = @now.checked_add(gap) else panic("2^63 cycles would take centuries")
 }
 
 // How long it is until a device next does something.

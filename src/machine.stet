@@ -83,7 +83,7 @@ pub fn Machine.new() -> Machine {
 // Runs in simulated time, in which each instruction uses up one of `cycles`. It also stops once
 // `branch_limit` branches have been taken.
 pub fn Machine.run_for(edit self, code: Code, edit cycles: Size, branch_limit: Int) -> Exit? {
-  claim identical(self, after_steps(old self, code, old cycles - cycles))
+  claim cycles <= old cycles and identical(self, after_steps(old self, code, old cycles - cycles))
   claim leads_to(old self, self, code) by { steps_lead_on(old self, code, old cycles - cycles) }
   claim @printed == old @printed + bytes_written(result)
   claim if result is some(:wants_input(device)) { @wanted_input(code) == device }

@@ -1,4 +1,6 @@
 // The command line, and all that touches files or the terminal.
+must only panic explicitly
+
 import cli
 import io
 import sockets
@@ -44,6 +46,9 @@ const exit_departed: u8 = 3
 // The output and the log are written after each slice, which takes a few milliseconds.
 const slice_cycles = 1 << 20
 
+// A file is only ever saved whole, and `record` and `replay` say which.
+claim never uses files except [files.read, io.save, io.save_with]
+
 fn main() -> u8 {
   command = cli.read<Command>("irr") catch e { return cli.report(e) }
   run(command) catch failure {
@@ -65,6 +70,12 @@ fn run(command: Command) -> u8 {
 }
 
 fn record(source: Path, log: Path, options: RecordOptions) -> u8 {
+  // Nothing is saved without a check that it isn't the program.
+  claim before io.save_with(saved, _, _) { io.is_same_file(saved, source) returned false }
+  claim before io.save(saved, _, _) {
+    io.is_same_file(saved, source) returned false and io.is_same_file(saved, log) returned false
+  }
+
   program = load_program(source)
   refuse_overwriting(log, source)
   seed = options.seed else Random.below(1_000_000_000)
@@ -144,6 +155,11 @@ fn run_to_end(
 }
 
 fn replay(source: Path, log: Path, options: ReplayOptions) -> u8 {
+  claim io.save_with never called
+  claim before io.save(saved, _, _) {
+    io.is_same_file(saved, source) returned false and io.is_same_file(saved, log) returned false
+  }
+
   program = load_program(source)
   bytes = io.read(log)
   parsed = parse_log(bytes, log, program)
@@ -166,6 +182,8 @@ fn replay(source: Path, log: Path, options: ReplayOptions) -> u8 {
 }
 
 fn show(source: Path, log: Path) -> u8 {
+  claim never uses files except [files.read]
+
   program = load_program(source)
   bytes = io.read(log)
   parsed = parse_log(bytes, log, program)

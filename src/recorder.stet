@@ -94,7 +94,8 @@ fn Recorder.log_checkpoint_if_due(edit self) {
   if @machine.position.branches < @next_checkpoint { return }
   proof adds_action(@log.events, @program, @machine, :checkpoint(@machine.checksums()))
   @log.add(@event(:checkpoint(@machine.checksums())))
-  @next_checkpoint += @branches_per_checkpoint
+  @next_checkpoint = @next_checkpoint.checked_add(@branches_per_checkpoint)
+    else panic("2^62 branches would take a century")
 }
 
 // Returns whether the machine took one. The timer has priority.
