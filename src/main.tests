@@ -44,6 +44,67 @@ test "a program that never ends is stopped after --max-cycles" with scenarios {
   })
 }
 
+test "every byte of a long run's output is printed once, and replayed" with scenarios {
+  with_tool(() => {
+    write_file(
+      "bytes.asm",
+      "next: output r1\nadd r1, 1\nwait: add r2, 0x100000\nbne r2, 0, wait\n"
+        + "blt r1, 256, next\nhalt\n",
+    )
+    for command in ["record bytes.asm log", "replay bytes.asm log"] {
+      process = start_command(command)
+      expect process.wait_for_exit(1m) == 0
+      expect process.stdout_bytes() == List.filled_by(256, byte => u8(byte))
+    }
+  })
+}
+
+test "--checksum-every sets where the checkpoints are" with scenarios {
+  with_tool(() => {
+    _ = run_command("record forever.asm log --max-cycles 15 --checksum-every 3")
+    events = events_in(read_file_bytes("log") else panic("there's no log"))
+    expect events.map(event => event.position.branches) == [3, 6, 7]
+  })
+}
+
+test "with no seed, each run is different, and names the seed that repeats it" with scenarios {
+  with_tool(() => {
+    write_file("noise.asm", "input r1, noise\nhalt\n")
+    _ = run_command("record noise.asm other")
+    message = run_command("record noise.asm first").stderr
+    (seed, _) = message.trim_prefix("irr: recorded with seed ").cut(':')
+    _ = run_command("record noise.asm again --seed {seed}")
+    expect read_file_bytes("again") == read_file_bytes("first")
+    expect read_file_bytes("other") != read_file_bytes("first")
+  })
+}
+
+table Finish | source: Str | exit_code: Int | words: Str {
+  halts      | "halt"      | 0              | "halted"
+  traps      | "trap"      | 1              | "reached a trap"
+  divides    | "div r1, 0" | 1              | "divided by zero"
+  pops       | "pop r1"    | 1              | "used an address outside memory"
+  is_empty   | ""          | 1              | "ran outside its instructions"
+  resumes    | "resume"    | 1              | "resumed outside a handler"
+}
+
+test "each ending has its words and its exit code, and any other is a departure" with scenarios {
+  finish = each(Finish.all)
+  with_tool(() => {
+    write_file("end.asm", finish.source)
+    for command in ["record end.asm log", "replay end.asm log"] {
+      ran = run_command(command)
+      expect ran.exit_code == finish.exit_code
+      expect ran.stderr.contains(": the program {finish.words} at branch 0, address 0")
+    }
+
+    for other in Finish.all.filter(other => other != finish) {
+      write_file("other.asm", other.source)
+      expect run_command("replay other.asm log").exit_code == 3
+    }
+  })
+}
+
 test "the log is finished and saved when the output's reader goes away" with scenarios {
   with_tool(() => {
     process = start_command("record forever.asm log --max-cycles 100")
@@ -234,6 +295,16 @@ test "show lists the events, and so the unlucky interrupt" with scenarios {
     expect lines.has("branch 550, address 45 (line 44): sensor input 2569")
     expect lines.has("branch 3780, address 14 (line 27): timer interrupt")
     expect lines.last() == "branch 29621, address 44 (line 42): the program reached a trap"
+  })
+}
+
+test "show names the serial line and its device" with scenarios {
+  with_tool(() => {
+    write_file("serial.asm", ".on serial, 2\nenable\njump 1\ninput r1, serial\nhalt\n")
+    _ = run_command("record serial.asm log --timer-period 10")
+    lines = run_command("show serial.asm log").stdout.lines()
+    expect lines[0].ends_with("(line 3): serial interrupt")
+    expect lines[1].contains("(line 4): serial input ")
   })
 }
 
