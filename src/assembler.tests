@@ -86,3 +86,24 @@ test "a fingerprint follows the instructions and handlers, and not the text" {
     expect assemble(changed).fingerprint() != original
   }
 }
+
+test "a fingerprint covers every part of an instruction, and where each handler is" {
+  sources = [
+    "mov r1, 0", "add r1, 0", "mov r2, 0", "mov r1, r2", "mov r1, 0x80000000", "input r1, sensor",
+    "input r1, noise", "jump 0", "jump 1", "nop", ".on timer, 0\nnop", ".on timer, 1\nnop",
+    ".on serial, 0\nnop",
+  ]
+  fingerprints = sources.map(source => assemble("{source}\nhalt").fingerprint())
+  expect Set.of(fingerprints).size == sources.size
+}
+
+// The machine relies on this: a constant operand is r0 plus that constant.
+test "r0 can be read, and no instruction can write it" {
+  with_a_value =
+    "mov add sub mul div rem bit_and bit_or bit_xor shl shr".words().map(op => "{op} r0, 1")
+  for source in with_a_value + ["load r0, [1]", "pop r0", "input r0, noise"] {
+    expect mistake_in(source) == "1: r0 is always 0, and can't be written"
+  }
+
+  for op in ["beq", "bne", "blt", "bge"] { expect mistake_in("{op} r0, r0, 0") == "none" }
+}

@@ -115,6 +115,7 @@ test "the output's checksum covers every byte, and their order" {
   outputs = ["", "a", "b", "A", "aa", "ab", "ba", "bb", "abc", "bbc", "acc", "abd"]
   sums = outputs.map(text => run("output \"{text}\"").0.checksums().output)
   expect Set.of(sums).size == outputs.size
+  expect Set.of(List.filled_by(256, byte => run("output {byte}").0.checksums().output)).size == 256
 }
 
 // A saved log only replays while its checksums are worked out in the same way. These values came
