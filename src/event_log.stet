@@ -60,7 +60,6 @@ pub type Writer {
 pub fn Writer.new(fingerprint: u32) -> Writer {
   claim result.events.is_empty() and result.taken.is_empty()
 
-  proof crc.crc32_of_concatenation(0, [], [])
   Writer {
     pending: concat([magic, [version], fingerprint.le_bytes()]),
     fingerprint: proof_only(fingerprint),
@@ -76,8 +75,6 @@ pub fn Writer.add(edit self, event: Event) {
   @events = proof_only(@events + [event])
   put_event(edit @pending, event, @branches)
   @branches = event.position.branches
-  proof crc.crc32_of_concatenation(0, @taken, @pending)
-  prove @taken + @pending == header(@fingerprint) + events_bytes(@events, 0)
   if event.action is :finish(_, _) { @pending.put_le32(crc.crc32(@crc_of_taken, @pending)) }
 }
 
@@ -92,7 +89,6 @@ pub fn Writer.take_bytes(edit self) -> List<u8> {
     log_reads_back(@taken, @fingerprint, @events)
   }
 
-  proof crc.crc32_of_concatenation(0, @taken, @pending)
   @taken = proof_only(@taken + @pending)
   @crc_of_taken = crc.crc32(@crc_of_taken, @pending)
   replace(edit @pending, [])
@@ -163,13 +159,9 @@ pub proof fn changed_byte_is_refused(bytes: [u8], at: Int, byte: u8) {
   claim not is_log(bytes.with_item_at(at, byte))
 
   end = bytes.size - trailer_size
-  changed = bytes.with_item_at(at, byte)
-  if at < end {
-    crc.crc32_shows_change(0, bytes[..end], at, byte)
-    prove changed[..end] == bytes[..end].with_item_at(at, byte)
-  } else {
-    prove changed[..end] == bytes[..end]
-  }
+
+  // Either the checksum's input changes, or the stored checksum does, and never both.
+  if at < end { crc.crc32_shows_change(0, bytes[..end], at, byte) }
 }
 
 pub type Events { input: cursor.Cursor, branches: BranchCount = 0 }

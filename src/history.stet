@@ -63,7 +63,6 @@ proof fn adds_event(start: Machine, program: Program, events: [Event], event: Ev
 
   if events.first() is some(first) and after_event(start, program, first) is some(next) {
     adds_event(next, program, events[1..], event)
-    prove (events + [event])[1..] == events[1..] + [event]
   }
 }
 

@@ -90,8 +90,6 @@ pub fn Machine.run_for(edit self, code: Code, edit cycles: Size, branch_limit: I
   claim if result is some(:ended(ending)) { ends_with(self, code, ending) }
 
   while cycles > 0 and @position.branches < branch_limit {
-    invariant @printed == old @printed
-
     cycles -= 1
     if @step(code) is some(exit) { return exit }
   }
@@ -350,7 +348,6 @@ proof fn steps_lead_on(machine: Machine, code: Code, count: Int) {
   if count > 0 {
     steps_lead_on(machine, code, count - 1)
     before = after_steps(machine, code, count - 1)
-    prove leads_to(before, stepped(before, code), code)
     leads_on(machine, before, stepped(before, code), code)
   }
 }

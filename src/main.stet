@@ -135,11 +135,6 @@ fn run_to_end(
 
   var stop = Stop {}, cycles_left = max_cycles, output = List<u8>()
   while stop == Stop {} and cycles_left != 0 {
-    invariant not event_log.is_finished(recording.log.events)
-    invariant if stop.ending is some(ending) {
-      ends_with(recording.machine, recording.program.code, ending)
-    }
-
     cycles = min(slice_cycles, cycles_left else slice_cycles)
     cycles_left = cycles_left.map(left => Size(left - cycles))
     stop.ending = recording.run(cycles, edit output)

@@ -45,10 +45,6 @@ pub fn Recorder.run(edit self, cycles: Size, edit output: List<u8>) -> Ending? {
 
   var cycles_left = cycles
   while cycles_left > 0 {
-    invariant not is_finished(@log.events) and @log.taken == old @log.taken
-    invariant (old output).is_prefix_of(output)
-    invariant old @machine.printed + output[old output.size..] == @machine.printed
-
     @log_checkpoint_if_due()
     if @deliver_interrupt() { continue }
 

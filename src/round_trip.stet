@@ -15,9 +15,9 @@ pub fn replays_exactly(program: Program, settings: Settings, slices: [Size]) -> 
   var recorder = Recorder.new(program, settings), ending: Ending? = none
   var log = List<u8>(), output = List<u8>()
   for cycles in slices {
+    // However the run is sliced, the pieces add up to the log and the output so far.
     invariant log == recorder.log.taken and not event_log.is_finished(recorder.log.events)
-    invariant output == recorder.machine.printed and identical(recorder.program, program)
-    invariant if ending is some(how) { ends_with(recorder.machine, program.code, how) }
+    invariant output == recorder.machine.printed
 
     if ending is none { ending = recorder.run(cycles, edit output) }
     log.append(recorder.take_log())

@@ -114,10 +114,7 @@ proof fn appends(events: [Event], event: Event, earlier_branches: Int) {
       if events.is_empty() { earlier_branches } else { last_position(events).branches },
     )
 
-  if events.first() is some(first) {
-    appends(events[1..], event, first.position.branches)
-    prove (events + [event])[1..] == events[1..] + [event]
-  }
+  if events.first() is some(first) { appends(events[1..], event, first.position.branches) }
 }
 
 // ## What's written is read back
@@ -129,10 +126,6 @@ proof fn events_read_back(input: cursor.Cursor, events: [Event], previous: Posit
   claim is_whole(input, previous) and events_from(input, previous.branches) == events
 
   first = events[0]
-  prove input.rest.starts_with(event_bytes(first, previous.branches))
-  prove first_event(input, previous.branches) is some((event, rest))
-    and event == first
-    and rest.rest == events_bytes(events[1..], first.position.branches)
   if events.size > 1 and first_event(input, previous.branches) is some((_, rest)) {
     events_read_back(rest, events[1..], first.position)
   }
@@ -144,7 +137,5 @@ proof fn log_reads_back(bytes: [u8], fingerprint: u32, events: [Event]) {
   claim is_log(bytes) and events_in(bytes) == events
 
   end = bytes.size - trailer_size
-  prove bytes[..end] == header(fingerprint) + events_bytes(events, 0)
-  prove bytes[header_size..end] == events_bytes(events, 0)
   events_read_back(cursor.new(bytes[header_size..end]), events, start)
 }
