@@ -58,6 +58,9 @@ for pair in INT:130 TERM:143; do
   wait $recorder || code=$?
   [ $code = "${pair#*:}" ] || { echo "expected $pair to end the recording, but got $code"; exit 1; }
   expect_text err 'the program was stopped'
+
+  # Left to use up --max-cycles, it would print 20 million bytes, and then end by the signal too.
+  [ "$(wc -c < hung)" -lt 10000000 ] || { echo "$pair didn't cut the recording short"; exit 1; }
   expect_exit 0 "$PROGRAM" replay hang.asm hang.log --memory after
   cmp hung out
   cmp before after
