@@ -16,12 +16,42 @@ wait_for() {
 }
 
 printf 'again: output 0\njump again\n' > forever.asm
-mkfifo pipe
-exec 3<> pipe
-"$PROGRAM" record forever.asm log > pipe 2> err &
-recorder=$!
-dd bs=1 count=1 <&3 > /dev/null 2>&1
-kill -INT $recorder
-wait_for $recorder
-[ $code = 130 ] || { echo "expected Ctrl-C to end the recording, but got $code"; exit 1; }
-"$PROGRAM" replay forever.asm log > /dev/null
+
+# Signals a recording whose output has stalled. It has to end by that signal, and leave a whole log.
+# `messages` is the file err, or the stalled pipe too. `memory` may be a place that can't be saved.
+check() {
+  signal=${1%:*} expected_code=${1#*:} messages=$2 memory=$3 name="$*"
+  cd "$(mktemp -d ./case.XXXXXX)"
+  mkfifo pipe
+  "$PROGRAM" record ../forever.asm log --memory "$memory" > pipe 2> "$messages" &
+  recorder=$!
+  exec 3< pipe
+  dd bs=1 count=1 <&3 > recorded 2> /dev/null
+  sleep 1  # The pipe fills up.
+  kill -"$signal" $recorder
+  wait_for $recorder
+  [ $code = "$expected_code" ] || { echo "$name: got exit code $code"; exit 1; }
+  "$PROGRAM" replay ../forever.asm log > replayed 2> /dev/null || { echo "$name: no log"; exit 1; }
+
+  # It says that output was lost if, and only if, some was.
+  [ "$messages" = err ] || return 0
+  cat <&3 >> recorded
+  if cmp -s recorded replayed; then is_lost=no; else is_lost=yes; fi
+  if grep -q 'standard output' err; then is_reported=yes; else is_reported=no; fi
+  [ $is_lost = $is_reported ] || { echo "$name: lost: $is_lost, reported: $is_reported"; exit 1; }
+}
+
+# The cases mostly wait, so they run side by side.
+cases=
+for pair in INT:130 TERM:143; do
+  for messages in err pipe; do
+    for memory in ram missing/ram; do
+      check $pair $messages $memory &
+      cases="$cases $!"
+    done
+  done
+done
+
+failures=0
+for case in $cases; do wait "$case" || failures=$((failures + 1)); done
+[ $failures = 0 ]
