@@ -27,8 +27,9 @@
 - An interrupt that's raised again while it waits arrives once. The timer goes first if both wait.
   A line with no handler never interrupts.
 - An instruction that fails changes nothing, and the run ends at its moment.
-- SIGINT, SIGTERM and SIGHUP finish the log, and then end the command by that signal. If the output's
-  reader has stalled, that waits until it reads or goes away.
+- SIGINT, SIGTERM and SIGHUP finish the log, and then end the command by that signal. The output's
+  reader is waited for up to 3 seconds, and then what it hasn't taken is reported as lost. Once the
+  log is saved, the messages and `--memory` get 5 seconds. A replay gives back all that was lost.
 - If a recording's output can't be written, it stops, saves its log and exits with 2. `replay` and
   `show` exit with 2 too, or quietly with 141 if the output's reader has gone away.
 - An existing log or memory file is replaced. `--memory` is refused, after the run, if it names the

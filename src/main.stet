@@ -4,6 +4,7 @@ must only panic explicitly
 import cli
 import io
 import sockets
+import tasks
 import unix
 import ./assembler
 import ./devices
@@ -45,6 +46,9 @@ const exit_departed: u8 = 3
 
 // The output and the log are written after each slice, which takes a few milliseconds.
 const slice_cycles = 1 << 20
+
+// How long the output's reader is waited for after a signal. A write that has begun gets 2s more.
+const reader_grace = 1s
 
 // A file is only ever saved whole, and `record` and `replay` say which.
 claim never uses files except [files.read, io.save, io.save_with]
@@ -89,12 +93,14 @@ fn record(source: Path, log: Path, options: RecordOptions) -> u8 {
     run_and_save(edit recording, options.max_cycles, signals, log)
   })
 
+  // This returns, and gives what follows 5s, in case standard error has stalled too.
+  if stop.signal is some(signal) { Signals.exit_with_signal(signal) }
+
   summary = messages.ending_at(stop.ending, recording.machine.position, program)
   say("recorded with seed {seed}: {summary}")
+  if stop.output_error is some(error) { say(error.unquoted()) }
   if options.memory is some(file) { save_memory(recording.machine, file.path(), source, log) }
-  if stop.signal is some(signal) { Signals.exit_with_signal(signal) }
-  if stop.output_error is some(error) { fail error }
-  exit_code_for(stop.ending)
+  if stop.output_error is none { exit_code_for(stop.ending) } else { exit_refused }
 }
 
 // Why a recording stopped. With none of these, it ran out of cycles.
@@ -139,14 +145,24 @@ fn run_to_end(
     cycles_left = cycles_left.map(left => Size(left - cycles))
     stop.ending = recording.run(cycles, edit output)
     add_to_log(recording.take_log())
-    io.write_stdout(output) catch e { stop.output_error = e }
+    (_, signal) = tasks.race(
+      () => io.write_stdout(output) catch e { stop.output_error = e },
+      () => signal_after_grace(signals),
+    )
     output.clear()
-    stop.signal = signals.next(wait: 0s)
+    stop.signal = signal else signals.next(wait: 0s)
   }
 
   recording.finish(stop.ending)
   add_to_log(recording.take_log())
   stop
+}
+
+// Returns some time after a signal. If it's canceled first, it still returns one that has come.
+fn signal_after_grace(signals: sockets.SignalQueue) -> unix.SignalKind? {
+  signal = try signals.next()
+  _ = tasks.sleep(reader_grace)
+  signal
 }
 
 fn replay(source: Path, log: Path, options: ReplayOptions) -> u8 {
