@@ -79,6 +79,14 @@ test "with no seed, each run is different, and names the seed that repeats it" w
   })
 }
 
+test "a run whose log can't be saved still names its seed" with scenarios {
+  with_tool(() => {
+    scenarios.set_disk_fault(:full)
+    ran = run_command("record logger.asm log")
+    expect ran.exit_code == 2 and ran.stdout != "" and ran.stderr.contains("seed ")
+  })
+}
+
 table Finish | source: Str | exit_code: Int | words: Str {
   halts      | "halt"      | 0              | "halted"
   traps      | "trap"      | 1              | "reached a trap"
