@@ -79,11 +79,17 @@ test "with no seed, each run is different, and names the seed that repeats it" w
   })
 }
 
-test "a run whose log can't be saved still names its seed" with scenarios {
+test "however the disk fails, a run names the seed that repeats it" with scenarios {
+  fault = each(scenarios.DiskFault.full, :error, :error_after(1), :error_after(2), :error_after(3))
   with_tool(() => {
-    scenarios.set_disk_fault(:full)
-    ran = run_command("record logger.asm log")
-    expect ran.exit_code == 2 and ran.stdout != "" and ran.stderr.contains("seed ")
+    scenarios.set_disk_fault(fault)
+    ran = run_command("record logger.asm log --memory ram")
+    expect ran.exit_code == 2 and ran.stdout != ""
+    (_, some(rest)) = ran.stderr.cut_text("seed ") else panic("it names no seed")
+    seed = rest[..rest.skip(0, ascii_set("0123456789"))]
+
+    scenarios.set_disk_fault(:ok)
+    expect run_command("record logger.asm again --seed {seed}").stdout == ran.stdout
   })
 }
 
