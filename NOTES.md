@@ -30,6 +30,8 @@
 - SIGINT, SIGTERM and SIGHUP finish the log, and then end the command by that signal. The output's
   reader is waited for up to 3 seconds, and then what it hasn't taken is reported as lost. Once the
   log is saved, the messages and `--memory` get 5 seconds. A replay gives back all that was lost.
+- If the log can't be saved, the recording stops, names its seed and exits with 2, even after a
+  signal.
 - If a recording's output can't be written, it stops, saves its log and exits with 2. `replay` and
   `show` exit with 2 too, or quietly with 141 if the output's reader has gone away.
 - An existing log or memory file is replaced. `--memory` is refused, after the run, if it names the

@@ -91,7 +91,10 @@ fn record(source: Path, log: Path, options: RecordOptions) -> u8 {
 
   stop = sockets.receive_signals([:int, :term, :hup], signals => {
     run_and_save(edit recording, options.max_cycles, signals, log)
-  })
+  }) catch error {
+    // With no log, the seed is the only way back to a rare failure.
+    fail Refusal { message: "{error.unquoted()} (recording with seed {seed})" }
+  }
 
   // This returns, and gives what follows 5s, in case standard error has stalled too.
   if stop.signal is some(signal) { Signals.exit_with_signal(signal) }
