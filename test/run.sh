@@ -74,3 +74,13 @@ if [ -w /dev/full ]; then
     [ $code = 2 ] || { echo "expected $command to fail on a full disk, but got $code"; exit 1; }
   done
 fi
+
+# A log of a run that was stopped at branch 2^56, so a replay that carries on won't end.
+printf 'again: output 0\njump again\n' > forever.asm
+printf 'IRRL\1\0\0\0\0\100\200\200\200\200\200\200\200\200\1\0\0\0\0\0\0\0\0\0\0\0\0\0\25\137\264\16' > endless.log
+
+if [ -w /dev/full ]; then
+  code=0
+  (ulimit -t 10; exec "$PROGRAM" replay forever.asm endless.log) > /dev/full 2> err || code=$?
+  [ $code = 2 ] || { echo "expected replay to stop on a full disk, but got $code"; exit 1; }
+fi
