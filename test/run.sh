@@ -79,8 +79,31 @@ fi
 printf 'again: output 0\njump again\n' > forever.asm
 printf 'IRRL\1\0\0\0\0\100\200\200\200\200\200\200\200\200\1\0\0\0\0\0\0\0\0\0\0\0\0\0\25\137\264\16' > endless.log
 
-if [ -w /dev/full ]; then
+# Runs a command that would never end, with 10 seconds of CPU, and saves its exit code in a file.
+limited() {
   code=0
-  (ulimit -t 10; exec "$PROGRAM" replay forever.asm endless.log) > /dev/full 2> err || code=$?
-  [ $code = 2 ] || { echo "expected replay to stop on a full disk, but got $code"; exit 1; }
-fi
+  (ulimit -t 10; exec "$PROGRAM" "$@") 2> err || code=$?
+  echo $code > code
+}
+
+expect_stopped() {
+  [ "$(cat code)" = "$1" ] || { echo "$2: expected exit code $1, but got $(cat code)"; exit 1; }
+}
+
+# However its output is lost, a command stops there.
+for command in 'record forever.asm new.log' 'replay forever.asm endless.log'; do
+  if [ -w /dev/full ]; then
+    limited $command > /dev/full
+    expect_stopped 2 "$command, on a full disk"
+    expect_text err 'standard output: the disk is full'
+  fi
+
+  limited $command 1< forever.asm
+  expect_stopped 2 "$command, to a file that's open for reading"
+
+  limited $command | true
+  case $command in
+    record*) expect_stopped 2 "$command, with no reader" ;;
+    replay*) expect_stopped 141 "$command, with no reader" ;;
+  esac
+done
