@@ -33,7 +33,7 @@
 - If the log can't be saved, the recording stops, names its seed and exits with 2, even after a
   signal.
 - If a recording's output can't be written, it stops, saves its log and exits with 2. `replay` and
-  `show` exit with 2 too, or quietly with 141 if the output's reader has gone away.
+  `show` stop with 2 too, or quietly with 141 if the output's reader has gone away.
 - An existing log or memory file is replaced. `--memory` is refused, after the run, if it names the
   program or the log.
 - Replay prints output as it goes, so a changed program's may be wrong before a checksum says so.

@@ -180,8 +180,7 @@ fn replay(source: Path, log: Path, options: ReplayOptions) -> u8 {
 
   var machine = Machine.new(), outcome: replayer.Outcome = :reproduced(none)
   io.with_stdout(print => {
-    // If a byte is lost, with_stdout fails afterward.
-    outcome = replayer.replay(edit machine, program, parsed, byte => print([byte]) catch _ {})
+    outcome = replayer.replay(edit machine, program, parsed, byte => print([byte]))
   })
 
   match outcome {

@@ -1,7 +1,7 @@
 // Runs a program with a log in place of the devices.
 must only panic explicitly
 
-import ./event_log { Event, Log }
+import ./event_log { Action, Event, Log }
 import ./history { after_event, after_events }
 import ./machine { Checksums, Ending, Machine, Position, distance, ends_with, state_at }
 import ./program { Device, Line, Program }
@@ -26,10 +26,18 @@ pub data Departure {
 pub type Outcome = reproduced(Ending?) | departed(Departure)
 
 // Leaves `machine` where the replay stopped.
-pub fn replay(edit machine: Machine, program: Program, log: Log, print: fn(u8)) -> Outcome
-    uses nothing {
+pub fn replay<E>(
+  edit machine: Machine,
+  program: Program,
+  log: Log,
+  print: fn(u8) fails E,
+) -> Outcome fails E uses nothing {
+  // It fails as soon as printing does, and only then.
+  claim fails == emit failed
+  claim before emit(_, _) { emit never failed }
+
   // If the log's events can happen to this program, the replay succeeds, and ends where they lead.
-  claim if after_events(old machine, program, log.listed()) is some(last) {
+  claim if succeeds and after_events(old machine, program, log.listed()) is some(last) {
     identical(machine, last)
       and log.listed().last() is some(event)
       and event.action is :finish(ending, _)
@@ -46,16 +54,18 @@ pub fn replay(edit machine: Machine, program: Program, log: Log, print: fn(u8)) 
 
   // With any program, it follows the events in order, and stops at the first that doesn't fit.
   claim before follow(_, _, event, _) {
-    follow never failed and log.listed().get(follow.calls.size) == event
+    follow never returned some(_) and log.listed().get(follow.calls.size) == event
   }
 
-  claim match result {
-    :reproduced(_) => follow never failed and follow.calls.size == log.listed().size
-    :departed(departure) => {
-      index = follow.calls.size - 1
-      (any follow(_, _, _, _) failed reason { reason == departure.reason })
-        and log.listed().get(index) == departure.next_event
-        and departure.last_match == last_checkpoint(log.listed(), index)
+  claim if succeeds {
+    match result {
+      :reproduced(_) => follow never returned some(_) and follow.calls.size == log.listed().size
+      :departed(departure) => {
+        index = follow.calls.size - 1
+        (any follow(_, _, _, _) returned some(reason) { reason == departure.reason })
+          and log.listed().get(index) == departure.next_event
+          and departure.last_match == last_checkpoint(log.listed(), index)
+      }
     }
   }
 
@@ -63,7 +73,8 @@ pub fn replay(edit machine: Machine, program: Program, log: Log, print: fn(u8)) 
 
   var last_match: Position? = none
   for event in log.events() {
-    invariant follow never failed and follow.calls.size <= log.listed().size
+    invariant emit never failed
+    invariant follow never returned some(_) and follow.calls.size <= log.listed().size
     invariant _rest.remaining() == log.listed()[follow.calls.size..]
     invariant last_match == last_checkpoint(log.listed(), follow.calls.size)
     invariant emit.calls.size == machine.printed.size - old machine.printed.size
@@ -72,7 +83,7 @@ pub fn replay(edit machine: Machine, program: Program, log: Log, print: fn(u8)) 
       identical(after_events(machine, program, _rest.remaining()), some(last))
     }
 
-    follow(edit machine, program, event, print) catch reason {
+    if follow(edit machine, program, event, print) is some(reason) {
       return :departed(Departure { reason, next_event: event, last_match })
     }
 
@@ -89,10 +100,17 @@ spec fn last_checkpoint(events: [Event], count: Int) -> Position? {
   if event.action is :checkpoint(_) { event.position } else { last_checkpoint(events, count - 1) }
 }
 
-// Runs up to the event, and makes it happen.
-fn follow(edit machine: Machine, program: Program, event: Event, print: fn(u8)) fails Reason {
-  claim if after_event(old machine, program, event) is some(next) {
-    succeeds and identical(machine, next)
+// Runs up to the event, and makes it happen, or else returns why it can't.
+fn follow<E>(
+  edit machine: Machine,
+  program: Program,
+  event: Event,
+  print: fn(u8) fails E,
+) -> Reason? fails E {
+  claim fails == emit failed
+  claim before emit(_, _) { emit never failed }
+  claim if succeeds and after_event(old machine, program, event) is some(next) {
+    result is none and identical(machine, next)
   }
 
   claim emit.calls.size == machine.printed.size - old machine.printed.size
@@ -117,7 +135,7 @@ fn follow(edit machine: Machine, program: Program, event: Event, print: fn(u8)) 
   }
 
   // No event is skipped, and none happens twice.
-  claim if succeeds {
+  claim if succeeds and result is none {
     match event.action {
       :input(_, _) => Machine.give_input.calls.size == 1
       :interrupt(_) => Machine.interrupt.calls.size == 1
@@ -128,13 +146,17 @@ fn follow(edit machine: Machine, program: Program, event: Event, print: fn(u8)) 
   }
 
   // What it says of an input or of the checksums is true of the machine where it stopped.
-  claim if fails :unlogged_input(device) { machine.wanted_input(program.code) == device }
-  claim if fails :state_differs(logged, found) {
+  claim if succeeds and result is some(:unlogged_input(device)) {
+    machine.wanted_input(program.code) == device
+  }
+
+  claim if succeeds and result is some(:state_differs(logged, found)) {
     machine.position == event.position and found == machine.checksums() and found != logged
   }
 
   while machine.run_until(program.code, event.position) is some(exit) {
     decreases max(distance(machine.position, event.position), 0)
+    invariant emit never failed
     invariant emit.calls.size == machine.printed.size - old machine.printed.size
     invariant if state_at(event.position, old machine, program.code) is some(arrived) {
       identical(state_at(event.position, machine, program.code), some(arrived))
@@ -143,13 +165,18 @@ fn follow(edit machine: Machine, program: Program, event: Event, print: fn(u8)) 
     match exit {
       :wrote(byte) => emit(byte, print)
       :unmasked => {}
-      :wants_input(device) => fail :unlogged_input(device)
-      :ended(ending) => fail :ended(ending)
+      :wants_input(device) => return :unlogged_input(device)
+      :ended(ending) => return :ended(ending)
     }
   }
 
-  if machine.position != event.position { fail :went_past }
-  match event.action {
+  if machine.position != event.position { return :went_past }
+  perform(edit machine, program, event.action) catch reason { return reason }
+  none
+}
+
+fn perform(edit machine: Machine, program: Program, action: Action) fails Reason {
+  match action {
     :input(device, value) => {
       wanted = machine.wanted_input(program.code) else fail :no_input
       if wanted != device { fail :unlogged_input(wanted) }
@@ -169,7 +196,7 @@ fn follow(edit machine: Machine, program: Program, event: Event, print: fn(u8)) 
 }
 
 // A claim can't name a closure's calls, so all output goes through here.
-fn emit(byte: u8, print: fn(u8)) { print(byte) }
+fn emit<E>(byte: u8, print: fn(u8) fails E) fails E { print(byte) }
 
 fn check_state(machine: Machine, logged: Checksums) fails Reason {
   found = machine.checksums()
