@@ -50,8 +50,9 @@ const slice_cycles = 1 << 20
 // How long the output's reader is waited for after a signal. A write that has begun gets 2s more.
 const reader_grace = 1s
 
-// A file is only ever saved whole, and `record` and `replay` say which.
+// A file is only ever saved whole, and only by `record` and `replay`, whose claims say which.
 claim never uses files except [files.read, io.save, io.save_with]
+claim never uses files except [files.read, record, replay]
 
 fn main() -> u8 {
   command = cli.read<Command>("irr") catch e { return cli.report(e) }
