@@ -111,8 +111,12 @@ pub fn Machine.run_until(edit self, code: Code, goal: Position) -> Exit? {
 
   claim @printed == old @printed + bytes_written(result)
   claim if result is some(:wants_input(device)) { @wanted_input(code) == device }
-  claim if result is some(:wrote(_) | :unmasked) {
-    is_later(goal, old @position) and is_later(@position, old @position)
+  claim if result is some(:ended(ending)) and can_branch(self) { ends_with(self, code, ending) }
+  claim match result {
+    some(:wrote(_) | :unmasked) =>
+      is_later(goal, old @position) and is_later(@position, old @position)
+    some(:wants_input(_) | :ended(_)) => is_later(goal, @position)
+    none => not is_later(goal, @position)
   }
 
   while @position.is_before(goal) {
@@ -283,6 +287,9 @@ pub fn Machine.checksums(self) -> Checksums {
 }
 
 // The rest of this file is only for the proofs.
+
+// It would take centuries for this to be false, and the next branch would then panic.
+pub spec fn can_branch(machine: Machine) -> Bool { machine.position.branches < Int.max_value() }
 
 // A branch count that can't grow is left alone, so that this is defined for every machine.
 fn stepped(machine: Machine, code: Code) -> Machine {

@@ -3,7 +3,9 @@ must only panic explicitly
 
 import ./event_log { Action, Event, Log }
 import ./history { after_event, after_events }
-import ./machine { Checksums, Ending, Machine, Position, distance, ends_with, state_at }
+import ./machine {
+  Checksums, Ending, Machine, Position, can_branch, distance, ends_with, is_later, state_at,
+}
 import ./program { Device, Line, Program }
 
 // How a program can turn out not to be doing what the log's next event says.
@@ -69,6 +71,11 @@ pub fn replay<E>(
     }
   }
 
+  // What it says of a departure is true of the log's event, and of the machine where it stopped.
+  claim if succeeds and result is :departed(departure) {
+    is_true_of(departure.reason, departure.next_event, machine, program)
+  }
+
   claim never panics except [Machine.branch]
 
   var last_match: Position? = none
@@ -92,6 +99,41 @@ pub fn replay<E>(
   }
 
   panic("a parsed log ends with a finish")
+}
+
+spec fn is_true_of(reason: Reason, event: Event, machine: Machine, program: Program) -> Bool {
+  is_there = machine.position == event.position
+  is_short = is_later(event.position, machine.position)
+  wanted = machine.wanted_input(program.code)
+  match reason {
+    :unlogged_input(device) => {
+      is_logged = event.action is :input(logged, _) and logged == device
+      wanted == device and (is_short or (is_there and not is_logged))
+    }
+    :ended(ending) => {
+      is_other = event.action is :finish(some(logged), _) and logged != ending
+      (is_short or (is_there and is_other))
+        and if can_branch(machine) { ends_with(machine, program.code, ending) }
+    }
+    :went_past => is_later(machine.position, event.position)
+    :no_input => is_there and event.action is :input(_, _) and wanted is none
+    :no_handler => {
+      is_there and event.action is :interrupt(line) and program.handlers[Int(line)] is none
+    }
+    :masked => is_there and event.action is :interrupt(_) and not machine.accepts_interrupts()
+    :state_differs(logged, found) => {
+      is_there
+        and event.action is :checkpoint(sums) | :finish(_, sums)
+        and logged == sums
+        and found == machine.checksums()
+        and found != logged
+    }
+    :kept_running => {
+      is_there
+        and event.action is :finish(some(_), _)
+        and every ending: Ending { not ends_with(machine, program.code, ending) }
+    }
+  }
 }
 
 // Where the last checkpoint is, among that many of the first events.
@@ -145,14 +187,7 @@ fn follow<E>(
     }
   }
 
-  // What it says of an input or of the checksums is true of the machine where it stopped.
-  claim if succeeds and result is some(:unlogged_input(device)) {
-    machine.wanted_input(program.code) == device
-  }
-
-  claim if succeeds and result is some(:state_differs(logged, found)) {
-    machine.position == event.position and found == machine.checksums() and found != logged
-  }
+  claim if succeeds and result is some(reason) { is_true_of(reason, event, machine, program) }
 
   while machine.run_until(program.code, event.position) is some(exit) {
     decreases max(distance(machine.position, event.position), 0)
