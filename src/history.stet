@@ -55,7 +55,7 @@ pub proof fn adds_action(events: [Event], program: Program, here: Machine, actio
   adds_event(Machine.new(), program, events, Event { position: here.position, action })
 }
 
-proof fn adds_event(start: Machine, program: Program, events: [Event], event: Event) {
+pub proof fn adds_event(start: Machine, program: Program, events: [Event], event: Event) {
   decreases events.size
   claim if after_events(start, program, events) is some(last) {
     identical(after_events(start, program, events + [event]), after_event(last, program, event))

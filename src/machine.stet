@@ -111,6 +111,7 @@ pub fn Machine.run_until(edit self, code: Code, goal: Position) -> Exit? {
 
   claim @printed == old @printed + bytes_written(result)
   claim if result is some(:wants_input(device)) { @wanted_input(code) == device }
+  claim if can_branch(self) { leads_to(old self, self, code) }
   claim if result is some(:ended(ending)) and can_branch(self) { ends_with(self, code, ending) }
   claim match result {
     some(:wrote(_) | :unmasked) =>
@@ -122,10 +123,12 @@ pub fn Machine.run_until(edit self, code: Code, goal: Position) -> Exit? {
   while @position.is_before(goal) {
     decreases max(distance(@position, goal), 0)
     invariant @printed == old @printed
+    invariant if can_branch(self) { leads_to(old self, self, code) }
     invariant if state_at(goal, old self, code) is some(arrived) {
       identical(state_at(goal, self, code), some(arrived))
     }
 
+    proof if can_branch(self) { leads_on(old self, self, stepped(self, code), code) }
     if @step(code) is some(exit) { return exit }
   }
 

@@ -2,9 +2,10 @@
 must only panic explicitly
 
 import ./event_log { Action, Event, Log }
-import ./history { after_event, after_events }
+import ./history { adds_event, after_event, after_events }
 import ./machine {
-  Checksums, Ending, Machine, Position, can_branch, distance, ends_with, is_later, state_at,
+  Checksums, Ending, Machine, Position, can_branch, distance, ends_with, is_later, leads_on,
+  leads_to, state_at,
 }
 import ./program { Device, Line, Program }
 
@@ -71,6 +72,23 @@ pub fn replay<E>(
     }
   }
 
+  // It makes nothing up. The machine ends where the events that it followed lead, or after a
+  // departure, where its own instructions lead from there.
+  claim if succeeds and can_branch(machine) {
+    match result {
+      :reproduced(ending) => {
+        identical(after_events(old machine, program, log.listed()), some(machine))
+          and log.listed().last() is some(event)
+          and event.action is :finish(logged, _)
+          and logged == ending
+      }
+      :departed(_) => {
+        after_events(old machine, program, log.listed()[..follow.calls.size - 1]) is some(last)
+          and leads_to(last, machine, program.code)
+      }
+    }
+  }
+
   // What it says of a departure is true of the log's event, and of the machine where it stopped.
   claim if succeeds and result is :departed(departure) {
     is_true_of(departure.reason, departure.next_event, machine, program)
@@ -90,6 +108,14 @@ pub fn replay<E>(
       identical(after_events(machine, program, _rest.remaining()), some(last))
     }
 
+    invariant if can_branch(machine) {
+      identical(
+        after_events(old machine, program, log.listed()[..follow.calls.size]),
+        some(machine),
+      )
+    }
+
+    proof adds_event(old machine, program, log.listed()[..follow.calls.size], event)
     if follow(edit machine, program, event, print) is some(reason) {
       return :departed(Departure { reason, next_event: event, last_match })
     }
@@ -155,6 +181,14 @@ fn follow<E>(
     result is none and identical(machine, next)
   }
 
+  claim if can_branch(machine) { can_branch(old machine) }
+  claim if succeeds and can_branch(machine) {
+    match result {
+      none => identical(after_event(old machine, program, event), some(machine))
+      some(_) => leads_to(old machine, machine, program.code)
+    }
+  }
+
   claim emit.calls.size == machine.printed.size - old machine.printed.size
   claim before emit(byte, _) {
     if after_event(old machine, program, event) is some(next) {
@@ -189,15 +223,19 @@ fn follow<E>(
 
   claim if succeeds and result is some(reason) { is_true_of(reason, event, machine, program) }
 
-  while machine.run_until(program.code, event.position) is some(exit) {
+  loop {
     decreases max(distance(machine.position, event.position), 0)
     invariant emit never failed
     invariant emit.calls.size == machine.printed.size - old machine.printed.size
+    invariant if can_branch(machine) { leads_to(old machine, machine, program.code) }
     invariant if state_at(event.position, old machine, program.code) is some(arrived) {
       identical(state_at(event.position, machine, program.code), some(arrived))
     }
 
-    match exit {
+    spec earlier = machine
+    stop = machine.run_until(program.code, event.position)
+    proof if can_branch(machine) { leads_on(old machine, earlier, machine, program.code) }
+    match stop else break {
       :wrote(byte) => emit(byte, print)
       :unmasked => {}
       :wants_input(device) => return :unlogged_input(device)
