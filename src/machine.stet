@@ -122,7 +122,8 @@ pub fn Machine.run_until(edit self, code: Code, goal: Position) -> Exit? {
 
   while @position.is_before(goal) {
     decreases max(distance(@position, goal), 0)
-    invariant @printed == old @printed
+
+    // The steps so far lead here, and the ones that are left lead to the goal if it's on the way.
     invariant if can_branch(self) { leads_to(old self, self, code) }
     invariant if state_at(goal, old self, code) is some(arrived) {
       identical(state_at(goal, self, code), some(arrived))

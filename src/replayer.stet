@@ -225,7 +225,6 @@ fn follow<E>(
 
   loop {
     decreases max(distance(machine.position, event.position), 0)
-    invariant emit never failed
     invariant emit.calls.size == machine.printed.size - old machine.printed.size
     invariant if can_branch(machine) { leads_to(old machine, machine, program.code) }
     invariant if state_at(event.position, old machine, program.code) is some(arrived) {
