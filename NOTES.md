@@ -6,6 +6,19 @@
   that as a departure. Logs aren't translated to the new addresses. To patch in place, leave a `nop`.
 - **When does a masked interrupt arrive?** SPEC.md doesn't mention masking. An interrupt is logged at
   the moment that the machine takes it, since the program can't tell how long it waited.
+- **Should a difference that's gone by the next checksum be reported?** It isn't, so a changed program
+  that stores a wrong value and then clears it can replay with exit code 0. `--checksum-every 1`
+  finds more. A checksum of every store would find this, but refuse harmless changes too.
+- **Should anything survive SIGKILL or a power cut?** Nothing of that run does, not even its seed.
+  The seed could be printed first, or the log kept in pieces that can each be replayed.
+- **When should the files be checked?** The log's name is checked before the run, so a program that's
+  moved to that name in mid-run is replaced. `--memory` is checked after the run, so a mistake there
+  costs a replay. Both could be checked twice.
+- **Can a log be larger than memory?** Replay reads it whole, to check it before anything runs. With
+  `--checksum-every 1`, examples/sieve.asm logs 6 GB in a billion instructions. Replay could read the
+  file twice instead, but then not from a pipe.
+- **Does a CR with no LF end a line of a program?** It doesn't, so a comment runs on through it, and
+  hides what follows. It could end the line, or be refused.
 
 ## Rules that must always hold
 1. Replaying with the same program gives me every output byte, the same final memory and the same
