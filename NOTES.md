@@ -1,24 +1,10 @@
 # Notes
 
 ## Open questions
-- **How much may a program change and still be replayed?** SPEC.md identifies a moment by an
-  address, so an edit that adds or removes an instruction moves every later one, and replay reports
-  that as a departure. Logs aren't translated to the new addresses. To patch in place, leave a `nop`.
-- **When does a masked interrupt arrive?** SPEC.md doesn't mention masking. An interrupt is logged at
-  the moment that the machine takes it, since the program can't tell how long it waited.
-- **Should a difference that's gone by the next checksum be reported?** It isn't, so a changed program
-  that stores a wrong value and then clears it can replay with exit code 0. `--checksum-every 1`
-  finds more. A checksum of every store would find this, but refuse harmless changes too.
-- **Should anything survive SIGKILL or a power cut?** Nothing of that run does, not even its seed.
-  The seed could be printed first, or the log kept in pieces that can each be replayed.
-- **When should the files be checked?** The log's name is checked before the run, so a program that's
-  moved to that name in mid-run is replaced. `--memory` is checked after the run, so a mistake there
-  costs a replay. Both could be checked twice.
-- **Can a log be larger than memory?** Replay reads it whole, to check it before anything runs. With
-  `--checksum-every 1`, examples/sieve.asm logs 6 GB in a billion instructions. Replay could read the
-  file twice instead, but then not from a pipe.
-- **Does a CR with no LF end a line of a program?** It doesn't, so a comment runs on through it, and
-  hides what follows. It could end the line, or be refused.
+- **Does the time allowed for crossing a run include answering stops on the way?** The ticket gives
+  `debug` five times `replay`'s time, but `watch r1` stops the sieve every few instructions, and
+  those answers can't even be printed that fast. So the limit is taken to be for the search, and each
+  answer adds a little.
 
 ## Rules that must always hold
 1. Replaying with the same program gives me every output byte, the same final memory and the same
@@ -31,6 +17,10 @@
    tells me where they last matched.
 5. A damaged log is refused. No log or program crashes the command.
 6. Recording never overwrites my program, and never leaves me with half a log.
+7. However I reach a moment in `debug`, forwards or backwards, I see exactly the state that `replay`
+   has there.
+8. `continue` and `reverse` find the same stops, and skip none.
+9. `debug` never gets past the place where `replay` stops.
 
 ## Other rules
 - The seed isn't in the log. A seed gives the same run whatever `--checksum-every` is, so a failure
@@ -52,3 +42,27 @@
 - Replay prints output as it goes, so a changed program's may be wrong before a checksum says so.
   After a departure, `--memory` saves the memory as it was where the replay stopped.
 - A log is checked whole before anything runs, so no part of a damaged one is replayed.
+- Logs aren't translated to a changed program's addresses. An edit that adds or removes an
+  instruction moves every later one, and replay reports that as a departure. To patch in place,
+  leave a `nop`.
+- A masked interrupt is logged at the moment that the machine takes it.
+- A difference that's gone by the next checksum isn't reported, so a changed program that stores a
+  wrong value and then clears it can replay with exit code 0. `--checksum-every 1` finds more.
+- Nothing of a run survives SIGKILL or a power cut, not even its seed.
+- The log's name is checked only before the run, so a program that's moved to that name in mid-run is
+  replaced. `--memory` is checked only after the run.
+- A log has to fit in memory, since it's read whole. With `--checksum-every 1`, examples/sieve.asm
+  logs 6 GB in a billion instructions.
+- A CR with no LF doesn't end a line of a program, so a comment runs on through it.
+
+### In `debug`
+- A count, a line, a branch and an address are decimal digits, of any size. An address needn't be in
+  the program, so `goto 5 99999` goes to the first moment of branch 6.
+- `break NAME` takes any name that `jump` would, even one from `.define`. A line with only a label
+  has no instruction.
+- A word's address can't use a register, as `[r2]` does. A command can't have a comment.
+- The last moment has no step, so no change is listed there, and no interrupt lands.
+- `disable` and `enable` in a handler don't change `interrupts` until it resumes.
+- On a billion instructions of the sieve with a few stops set, crossing the run takes at most five
+  times as long as `replay`, and a `back` at most a tenth of a second. However long a run is, memory
+  stays within 100 MB of `replay`'s, so in a far longer one a `back` can take longer.
