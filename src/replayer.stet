@@ -247,7 +247,8 @@ fn follow<E>(
   none
 }
 
-fn perform(edit machine: Machine, program: Program, action: Action) fails Reason {
+// Makes an event happen to a machine that's at its position.
+pub fn perform(edit machine: Machine, program: Program, action: Action) fails Reason {
   match action {
     :input(device, value) => {
       wanted = machine.wanted_input(program.code) else fail :no_input

@@ -1,7 +1,6 @@
 import random
-import ./helpers { assembled, busy, events_in, recorded }
+import ./helpers { assembled, busy, events_in, random_instruction, random_program, recorded }
 import ./plain_machine
-import ./program { Instruction, Op }
 import ./recorder { Settings }
 
 data Replayed { outcome: Outcome, output: List<u8>, machine: Machine }
@@ -115,45 +114,6 @@ fn check_all_agree(program: Program, settings: Settings, cycles: Size) {
     expect machine.registers.map(value => Int(value)) == plain.registers
     expect machine.memory.image() == plain.image()
   }
-}
-
-// Most instructions can't end the run, so that it lasts long enough to be interrupted often.
-fn random_instruction(edit rng: random.Rng, size: Int) -> Instruction {
-  var op = Op.all[rng.below(Op.all.size)]
-  while op is :halt | :trap | :ret | :resume | :disable and rng.chance(0.9) {
-    op = Op.all[rng.below(Op.all.size)]
-  }
-
-  is_constant = rng.chance(if op is :load | :store | :div | :rem { 0.95 } else { 0.4 })
-  Instruction {
-    op,
-    register: u8(rng.between(1, 4)),
-    base: if is_constant { 0 } else { u8(rng.between(1, 4)) },
-    device: Device.all[rng.below(3)],
-    constant: u32(rng.between(if is_constant { 1 } else { 0 }, 33)),
-    target: u16(rng.below(size)),
-  }
-}
-
-// A main loop of 16 random instructions, and two handlers of three.
-fn random_program(seed: Int) -> Program {
-  var rng = random.new(seed)
-  var code: List<Instruction> = [
-    Instruction { op: :mov, register: 15, constant: 20 + 1000 * u32(rng.below(2)) },
-    Instruction { op: :enable },
-  ]
-  for _ in 0..16 { code.push(random_instruction(edit rng, 19)) }
-  code.push(Instruction { op: :jump, target: 1 })
-  for _ in 0..2 {
-    for _ in 0..3 {
-      instruction = random_instruction(edit rng, 1)
-      code.push(Instruction { ..instruction, target: u16(code.size + 1) })
-    }
-
-    code.push(Instruction { op: :resume })
-  }
-
-  Program { code, handlers: [19, 23] }
 }
 
 test "random firmware replays exactly" (seed: Int, period: u8, interval: u8) {
