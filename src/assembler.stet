@@ -7,7 +7,7 @@ import ./program { Address, Device, Instruction, Line, Op, Operand, Program, Reg
 pub data Error { line_number: Int, message: Text }
 
 // What's wrong with the line that's being read.
-type Mistake { message: Text }
+pub data Mistake { message: Text }
 
 // A name can be used before it's defined, so names are looked up once every line has been read.
 type Term = number(u32) | name(Text)
@@ -30,7 +30,7 @@ type Assembler {
   line_number: Int = 0,
 }
 
-const word_bytes = ascii_set_where(c => c is 'a'..='z' | 'A'..='Z' | '0'..='9' | '_')
+pub const word_bytes = ascii_set_where(c => c is 'a'..='z' | 'A'..='Z' | '0'..='9' | '_')
 
 pub fn assemble(source: Str) -> Program fails Error {
   var assembler = Assembler {}
@@ -141,7 +141,7 @@ fn Statement.read_operand(edit self, operand: Operand, edit scanner: scan.Scanne
 }
 
 // Consumes nothing unless a register comes next.
-fn read_register(edit scanner: scan.Scanner) -> Register? {
+pub fn read_register(edit scanner: scan.Scanner) -> Register? {
   var ahead = copy scanner
   register = try register_named(ahead.eat_word(word_bytes))
   scanner = ahead
@@ -178,6 +178,11 @@ fn read_term(edit scanner: scan.Scanner) -> Term fails Mistake {
   fail expected("a name or a 32-bit number")
 }
 
+// Reads a number, or one of an assembled program's names.
+pub fn read_constant(edit scanner: scan.Scanner, program: Program) -> u32 fails Mistake {
+  value_of(read_term(edit scanner), program.names)
+}
+
 // Reads the rest of a string or a character, after its opening quote.
 fn read_quoted(quote: Char, edit scanner: scan.Scanner) -> List<u8> fails Mistake {
   var text = ""
@@ -196,11 +201,11 @@ fn read_escape(edit scanner: scan.Scanner) -> Char fails Mistake {
   }
 }
 
-fn read_mark(mark: Str, edit scanner: scan.Scanner) fails Mistake {
+pub fn read_mark(mark: Str, edit scanner: scan.Scanner) fails Mistake {
   if not scanner.eat_token(mark) { fail expected("'{mark}'") }
 }
 
-fn expected(what: Str) -> Mistake { Mistake { message: "expected {what}" } }
+pub fn expected(what: Str) -> Mistake { Mistake { message: "expected {what}" } }
 
 fn Assembler.link(self) -> Program fails Error {
   var code = List<Instruction>(), handlers: [Address?; 2] = [none, none]
@@ -216,14 +221,18 @@ fn Assembler.link(self) -> Program fails Error {
     handlers[Int(line)] = @address_of(handler.label, handler.line_number)
   }
 
-  Program { code, handlers, line_numbers: @statements.map(statement => statement.line_number) }
+  line_numbers = @statements.map(statement => statement.line_number)
+  Program { code, handlers, line_numbers, names: @names }
 }
 
 fn Assembler.value_of(self, term: Term, line_number: Int) -> u32 fails Error {
+  value_of(term, @names) catch mistake { fail Error { line_number, message: mistake.message } }
+}
+
+fn value_of(term: Term, names: Map<Text, u32>) -> u32 fails Mistake {
   match term {
     :number(value) => value
-    :name(name) => @names.get(name)
-      else fail Error { line_number, message: "'{name}' isn't defined" }
+    :name(name) => names.get(name) else fail Mistake { message: "'{name}' isn't defined" }
   }
 }
 

@@ -54,8 +54,8 @@ pub type Machine {
   pub readonly position: Position,
   pub readonly registers: Registers,
   pub readonly memory: Memory,
-  is_enabled: Bool,
-  interrupted_at: Address?,  // where to resume, while a handler runs
+  pub readonly is_enabled: Bool,
+  pub readonly interrupted_at: Address?,  // where to resume, while a handler runs
   output_hash: u32,
   pub readonly printed: ProofOnly<List<u8>>,  // every byte of output so far
 }

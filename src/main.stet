@@ -7,6 +7,8 @@ import sockets
 import tasks
 import unix
 import ./assembler
+import ./commands
+import ./debugger { Debugger }
 import ./devices
 import ./event_log
 import ./machine { Ending, Machine, ends_with }
@@ -20,6 +22,7 @@ type Command =
   | record(program: cli.File, log: cli.File, RecordOptions)  // run with noisy devices, and log them
   | replay(program: cli.File, log: cli.File, ReplayOptions)  // run again from the log alone
   | show(program: cli.File, log: cli.File)  // list the log's events, with their source lines
+  | debug(program: cli.File, log: cli.File)  // move through a replay, by commands on standard input
 
 data RecordOptions {
   seed: Int?,                                // repeat the devices' noise from an earlier run
@@ -71,6 +74,7 @@ fn run(command: Command) -> u8 {
     :record(source, log, options) => record(source.path(), log.path(), options)
     :replay(source, log, options) => replay(source.path(), log.path(), options)
     :show(source, log) => show(source.path(), log.path())
+    :debug(source, log) => debug(source.path(), log.path())
   }
 }
 
@@ -208,6 +212,30 @@ fn show(source: Path, log: Path) -> u8 {
   0
 }
 
+fn debug(source: Path, log: Path) -> u8 {
+  claim never uses files except [files.read]
+
+  text = io.read_text(source)
+  program = assemble(text, source)
+  bytes = io.read(log)
+  var session = Debugger.new(program, text, parse_log(bytes, log, program))
+  var input = io.stdin(), exit_code: u8 = 0
+  while input.read_line() is some(line_bytes) {
+    line = line_bytes.utf8_lossy()
+    if line.is_blank() { continue }
+    command = commands.parse(line, program) catch mistake {
+      say("'{line}': {mistake.message}")
+      exit_code = exit_refused
+      continue
+    }
+
+    if command is :quit { break }
+    session.obey(command, answer => io.with_stdout(print => print(answer)))
+  }
+
+  exit_code
+}
+
 // Warns if the log is another program's. That's allowed, since it's how a change is examined.
 fn parse_log(bytes: [u8], log: Path, program: Program) -> event_log.Log {
   parsed = event_log.parse(bytes) catch e { fail Refusal { message: "{log}: {e.message}" } }
@@ -218,8 +246,10 @@ fn parse_log(bytes: [u8], log: Path, program: Program) -> event_log.Log {
   parsed
 }
 
-fn load_program(source: Path) -> Program {
-  assembler.assemble(io.read_text(source)) catch assembler.Error(e) {
+fn load_program(source: Path) -> Program { assemble(io.read_text(source), source) }
+
+fn assemble(text: Str, source: Path) -> Program {
+  assembler.assemble(text) catch assembler.Error(e) {
     fail Refusal { message: "{source}:{e.line_number}: {e.message}" }
   }
 }

@@ -342,3 +342,79 @@ test "each other kind of departure is explained" with scenarios {
     expect replayed.exit_code == 3 and replayed.stderr.lines()[1].ends_with(": {change.reason}")
   })
 }
+
+test "debug starts silently, steps to the ending, and prints none of the output" with scenarios {
+  with_tool(() => {
+    _ = run_command("record hi.asm log")
+    expect run_command("debug hi.asm log") == CommandResult {}
+    expect run_command("debug hi.asm log", input: "step 9\r\n \nstep 2\nprint [1] output")
+      == CommandResult {
+        stdout: """
+          branch 0, address 1 (line 1): output "hi"
+          branch 0, address 2 (line 2): store sp, [1]
+          branch 0, address 3 (line 3): the program halted
+          branch 0, address 3 (line 3): the program halted
+          [1] = 16384
+          output = 2
+
+          """,
+      }
+  })
+}
+
+test "debug answers before it waits, and ends at quit with its input open" with scenarios {
+  with_tool(() => {
+    _ = run_command("record hi.asm log")
+    process = start_command("debug hi.asm log")
+    process.type_text("print sp\n")
+    expect scenarios.becomes_true(1m, () => process.stdout() == "sp = 16384\n")
+    process.type_text("quit\nleap\n")
+    expect process.wait_for_exit(1m) == 0 and process.stderr() == ""
+  })
+}
+
+test "debug quotes a bad command, and reads the next" with scenarios {
+  with_tool(() => {
+    _ = run_command("record hi.asm log")
+    input = concat(["step 1 2\n", [0xff], "\nprint output\n"])
+    expect run_command("debug hi.asm log", input: input) == CommandResult {
+      exit_code: 2,
+      stdout: "output = 0\n",
+      stderr: "irr: 'step 1 2': expected the line to end\nirr: '\u{fffd}': there's no such command\n",
+    }
+  })
+}
+
+test "debug refuses the files that replay does, in the same words" with scenarios {
+  files = each("bad.asm log", "none.asm none", "hi.asm none", "hi.asm hi.asm", "hi.asm short")
+  with_tool(() => {
+    _ = run_command("record hi.asm log")
+    write_file("short", "IRRL")
+    debugged = run_command("debug {files}", input: "step\n")
+    expect debugged == run_command("replay {files}") and debugged.exit_code == 2
+  })
+}
+
+test "debug warns of a changed program, and ends with replay's reason" with scenarios {
+  change = each(Change.all)
+  with_tool(() => {
+    write_file("old.asm", change.recorded)
+    write_file("new.asm", change.replayed)
+    _ = run_command("record old.asm log --timer-period 10")
+    replayed = run_command("replay new.asm log").stderr.lines().map(line => "{line}")
+    (place, _) = replayed[1].trim_prefix("irr: replay stopped at ").cut(':')
+    debugged = run_command("debug new.asm log", input: "step 1000\n")
+    expect debugged.exit_code == 0 and debugged.stderr == "{replayed[0]}\n"
+    expect debugged.stdout.lines().last() == "{place}: departs: {change.reason}"
+  })
+}
+
+test "debug ends as replay does when its output's reader goes away" with scenarios {
+  with_tool(() => {
+    _ = run_command("record hi.asm log")
+    process = start_command("debug hi.asm log")
+    process.close_output()
+    process.type_text("step\n")
+    expect process.wait_for_exit(1m) == 141 and process.stderr() == ""
+  })
+}

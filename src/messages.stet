@@ -1,11 +1,12 @@
 // Puts endings, events and departures into words.
 import ./event_log { Action, Event }
 import ./machine { Checksums, Ending, Position }
+import ./playhead { End }
 import ./program { Program }
 import ./replayer { Departure, Reason }
 
 // A position, with its line in the program's source if it has one.
-fn place(position: Position, program: Program) -> Text {
+pub fn place(position: Position, program: Program) -> Text {
   number = program.line_numbers.get(position.address) else return "{position}"
   "{position} (line {number})"
 }
@@ -30,6 +31,13 @@ pub fn explain(departure: Departure, position: Position, program: Program) -> Li
     "the log's next event is at {event_text(departure.next_event, program)}",
     last_match,
   ]
+}
+
+pub fn end_text(end: End) -> Text {
+  match end {
+    :finished(ending) => what_happened(ending)
+    :departed(reason) => "departs: {reason_text(reason)}"
+  }
 }
 
 fn reason_text(reason: Reason) -> Text {
@@ -57,7 +65,7 @@ pub fn event_text(event: Event, program: Program) -> Text {
   "{place(event.position, program)}: {action_text(event.action)}"
 }
 
-fn action_text(action: Action) -> Text {
+pub fn action_text(action: Action) -> Text {
   match action {
     :input(device, value) => "{device} input {value}"
     :interrupt(line) => "{line} interrupt"

@@ -71,6 +71,7 @@ pub data Program {
   code: Code,
   handlers: [Address?; 2] = [none, none],  // by Line
   line_numbers: List<Int> = [],            // by Address, for messages
+  names: Map<Text, u32> = Map(),           // the labels and constants, for the debugger
 }
 
 pub fn Program.handler(self, line: Line) -> Address? { @handlers[Int(line)] }

@@ -1,0 +1,76 @@
+// Reads the debugger's commands. README.md describes them.
+must only panic explicitly
+
+import scan
+import ./assembler { Mistake, expected, word_bytes }
+import ./memory { WordAddress }
+import ./program { Program, Register }
+import ./things { Named, Thing }
+
+pub type Move = step
+
+pub type Command = move(Move, count: Int) | print(List<Named>) | quit
+
+const token_bytes = ascii_set_where(c => not c.is_space())
+
+pub fn parse(line: Str, program: Program) -> Command fails Mistake {
+  var scanner = scan.new(line)
+  command: Command = match scanner.eat_word(token_bytes) {
+    "step" => :move(:step, read_count(edit scanner))
+    "print" => :print(read_things(edit scanner, program))
+    "quit" => :quit
+    else => fail Mistake { message: "there's no such command" }
+  }
+
+  if scanner.skip_to_token() is not none { fail expected("the line to end") }
+  command
+}
+
+fn read_count(edit scanner: scan.Scanner) -> Int fails Mistake {
+  if scanner.skip_to_token() is none { return 1 }
+  if read_number(edit scanner) is some(count) and count >= 1 { return count }
+  fail expected("a count of at least 1")
+}
+
+// No run gets as far as the largest Int, so that stands for any number that's larger.
+fn read_number(edit scanner: scan.Scanner) -> Int? {
+  digits = scanner.eat_word(token_bytes)
+  if digits.is_empty() or not digits.bytes.all(byte => byte.is_digit()) { return none }
+  digits.to_int() else Int.max_value()
+}
+
+fn read_things(edit scanner: scan.Scanner, program: Program) -> List<Named> fails Mistake {
+  var named = List<Named>()
+  while scanner.skip_to_token() is not none { named.push(read_named(edit scanner, program)) }
+  if named.is_empty() {
+    for number in 1..16 {
+      named.push(Named { thing: :register(Register(number)), spelling: "r{number}" })
+    }
+  }
+
+  named
+}
+
+fn read_named(edit scanner: scan.Scanner, program: Program) -> Named fails Mistake {
+  _ = scanner.skip_to_token()
+  start = scanner.offset()
+  thing = read_thing(edit scanner, program)
+  if scanner.peek_byte() is some(byte) and not byte.is_space() { fail expected("a space") }
+  Named { thing, spelling: scanner.text_since(start) }
+}
+
+fn read_thing(edit scanner: scan.Scanner, program: Program) -> Thing fails Mistake {
+  if assembler.read_register(edit scanner) is some(register) { return :register(register) }
+  if scanner.eat_token("[") {
+    address = assembler.read_constant(edit scanner, program)
+    assembler.read_mark("]", edit scanner)
+    return :word(WordAddress.of(address)
+      else fail Mistake { message: "word {address} is outside memory" })
+  }
+
+  match scanner.eat_word(word_bytes) {
+    "output" => :output
+    "interrupts" => :interrupts
+    else => fail expected("a register, a word in brackets, output or interrupts")
+  }
+}
