@@ -3,13 +3,14 @@ must only panic explicitly
 
 import scan
 import ./assembler { Mistake, expected, word_bytes }
+import ./machine { Position }
 import ./memory { WordAddress }
-import ./program { Program, Register }
+import ./program { Address, Program, Register }
 import ./things { Named, Thing }
 
-pub type Move = step
+pub type Move = step | back
 
-pub type Command = move(Move, count: Int) | print(List<Named>) | quit
+pub type Command = move(Move, count: Int) | goto(Position) | print(List<Named>) | quit
 
 const token_bytes = ascii_set_where(c => not c.is_space())
 
@@ -17,6 +18,8 @@ pub fn parse(line: Str, program: Program) -> Command fails Mistake {
   var scanner = scan.new(line)
   command: Command = match scanner.eat_word(token_bytes) {
     "step" => :move(:step, read_count(edit scanner))
+    "back" => :move(:back, read_count(edit scanner))
+    "goto" => :goto(read_goal(edit scanner))
     "print" => :print(read_things(edit scanner, program))
     "quit" => :quit
     else => fail Mistake { message: "there's no such command" }
@@ -30,6 +33,15 @@ fn read_count(edit scanner: scan.Scanner) -> Int fails Mistake {
   if scanner.skip_to_token() is none { return 1 }
   if read_number(edit scanner) is some(count) and count >= 1 { return count }
   fail expected("a count of at least 1")
+}
+
+fn read_goal(edit scanner: scan.Scanner) -> Position fails Mistake {
+  branches = read_number(edit scanner) else fail expected("a branch and an address")
+  address = read_number(edit scanner) else fail expected("a branch and an address")
+  if Address.of(address) is some(fitting) { return Position { branches, address: fitting } }
+
+  // That's after every moment of this branch.
+  Position { branches: branches.checked_add(1) else branches, address: 0 }
 }
 
 // No run gets as far as the largest Int, so that stands for any number that's larger.

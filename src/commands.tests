@@ -31,8 +31,24 @@ test parsed {
   "print [1"                 => "expected ']'"
   "print [1][2]"             => "expected a space"
   "print r1, r2"             => "expected a space"
+  "goto 1"                   => "expected a branch and an address"
+  "goto -1 0"                => "expected a branch and an address"
   "step 1 2"                 => "expected the line to end"
   "quit now"                 => "expected the line to end"
   "step2"                    => "there's no such command"
   "Step"                     => "there's no such command"
+}
+
+test "goto takes any branch and address" {
+  most = Int.max_value()
+  huge = "9".repeat(30)
+  (operands, branches, address) = each(
+    ("5 65535", 5, 65_535),
+    ("5 65536", 6, 0),
+    ("5 {huge}", 6, 0),
+    ("{huge} 1", most, 1),
+    ("{huge} {huge}", most, 0),
+  )
+  expect parse("goto {operands}", assembled(source))
+    == :goto(Position { branches, address: u16(address) })
 }

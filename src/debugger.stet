@@ -6,25 +6,37 @@ import ./event_log { Log }
 import ./messages
 import ./playhead { Playhead }
 import ./program { Program }
+import ./timeline { Timeline }
 
-pub type Debugger { source_lines: List<Str>, here: Playhead }
+pub type Debugger { source_lines: List<Str>, timeline: Timeline }
 
 // `source` is the text that the program was assembled from.
 pub fn Debugger.new(program: Program, source: Str, log: Log) -> Debugger {
-  Debugger { source_lines: source.lines(), here: Playhead.new(program, log) }
+  Debugger { source_lines: source.lines(), timeline: Timeline.new(Playhead.new(program, log)) }
 }
 
 // Each answer is whole lines, and is passed on as soon as it's known.
 pub fn Debugger.obey<E>(edit self, command: Command, answer: fn(Str) fails E) fails E {
   match command {
-    :move(_, count) => for _ in 0..count {
-      _ = @here.step()
+    :move(move, count) => for _ in 0..count {
+      match move {
+        :step => @timeline.step()
+        :back => @timeline.back()
+      }
+
       view = @view()
       answer(view.text)
-      if view.is_last { break }
+      is_at_end = if move is :step { view.is_last } else { @timeline.here.steps == 0 }
+      if is_at_end { break }
+    }
+    :goto(goal) => {
+      @timeline.go_to(goal)
+      answer(@view().text)
     }
     :print(named) => {
-      answer(named.map(each => "{each.spelling} = {each.thing.value_text(@here)}\n").join(""))
+      answer(
+        named.map(each => "{each.spelling} = {each.thing.value_text(@timeline.here)}\n").join("")
+      )
     }
     :quit => {}
   }
@@ -34,16 +46,18 @@ data View { text: Text, is_last: Bool }
 
 // Describes this moment, by trying its step on a copy.
 fn Debugger.view(self) -> View {
-  var next = copy @here
+  here = @timeline.here
+  var next = copy here
   end = next.step()
   what = if end is some(how) { messages.end_text(how) } else { @step_text() }
-  text = "{messages.place(@here.machine.position, @here.program)}: {what}\n"
+  text = "{messages.place(here.machine.position, here.program)}: {what}\n"
   View { text, is_last: end is not none }
 }
 
 fn Debugger.step_text(self) -> Text {
-  if @here.interrupt() is some(line) { return messages.action_text(:interrupt(line)) }
-  number = @here.program.line_numbers.get(@here.machine.position.address)
+  here = @timeline.here
+  if here.interrupt() is some(line) { return messages.action_text(:interrupt(line)) }
+  number = here.program.line_numbers.get(here.machine.position.address)
     else panic("a step runs an instruction or enters a handler")
   (@source_lines.get(number - 1) else panic("the program came from this source")).trim()
 }

@@ -418,3 +418,21 @@ test "debug ends as replay does when its output's reader goes away" with scenari
     expect process.wait_for_exit(1m) == 141 and process.stderr() == ""
   })
 }
+
+test "debug goes back, and to a moment by its place" with scenarios {
+  with_tool(() => {
+    _ = run_command("record forever.asm log --max-cycles 5")
+    input = "back 3\ngoto 9 0\nback 2\nprint output\ngoto 0 2\nback 9\n"
+    expect run_command("debug forever.asm log", input: input).stdout == """
+      branch 0, address 0 (line 1): again: output 'y'
+      branch 2, address 1 (line 2): the program was stopped
+      branch 2, address 0 (line 1): again: output 'y'
+      branch 1, address 1 (line 2): jump again
+      output = 2
+      branch 1, address 0 (line 1): again: output 'y'
+      branch 0, address 1 (line 2): jump again
+      branch 0, address 0 (line 1): again: output 'y'
+
+      """
+  })
+}

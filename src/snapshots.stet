@@ -1,0 +1,53 @@
+// Copies of moments that have been passed. The machine only runs forwards, so going back means
+// running on from one of these. Each takes 64 KB, and there's a limit on how many are kept.
+must only panic explicitly
+
+import ./playhead { End, Playhead }
+
+type Count = Int where it >= 2
+
+// Tests use smaller numbers. With these, the snapshots take 72 MB at most.
+pub data Limits {
+  interval: Count = 1 << 14,  // the steps between recent snapshots, which is a power of two
+  recent: Count = 128,
+  spread: Count = 1024,
+}
+
+pub type Snapshots {
+  limits: Limits,
+  first: Playhead,
+  spread: List<Playhead> = [],         // evenly, over all of the run that has been seen
+  recent: Map<Int, Playhead> = Map(),  // by slot, so that a short move back is quicker still
+}
+
+pub fn Snapshots.new(take first: Playhead, limits: Limits) -> Snapshots {
+  Snapshots { limits, first }
+}
+
+// Takes a step, and keeps a copy of the new moment if one is due.
+pub inline fn Snapshots.step(edit self, edit playhead: Playhead) -> End? {
+  if playhead.step() is some(end) { return end }
+  if (playhead.steps & (@limits.interval - 1)) == 0 { @keep(copy playhead) }
+  none
+}
+
+fn Snapshots.keep(edit self, take moment: Playhead) {
+  @recent[moment.steps / @limits.interval % @limits.recent] = moment
+
+  spacing = @spread.first()?.steps else @limits.interval
+  if moment.steps - (@spread.last() else @first).steps < spacing { return }
+  @spread.push(moment)
+
+  // Dropping every other one doubles the spacing.
+  if @spread.size >= @limits.spread { @spread.retain(kept => kept.steps / spacing % 2 == 0) }
+}
+
+// The latest snapshot that's early enough, or else the first moment.
+pub fn Snapshots.latest(self, is_early_enough: fn(Playhead) -> Bool) -> read Playhead {
+  var latest: read Playhead = @spread.last_where(is_early_enough) else @first
+  for _, kept in @recent {
+    if kept.steps > latest.steps and is_early_enough(kept) { latest = kept }
+  }
+
+  latest
+}
