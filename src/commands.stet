@@ -8,9 +8,21 @@ import ./memory { WordAddress }
 import ./program { Address, Program, Register }
 import ./things { Named, Thing }
 
-pub type Move = step | back
+pub table Move  | is_forwards: Bool {
+  step          | true
+  back          | false
+  next_stop     | true
+  previous_stop | false
+}
 
-pub type Command = move(Move, count: Int) | goto(Position) | print(List<Named>) | quit
+pub type Command =
+  | move(Move, count: Int)
+  | goto(Position)
+  | print(List<Named>)
+  | watch(Named)
+  | break_at(Address)
+  | clear
+  | quit
 
 const token_bytes = ascii_set_where(c => not c.is_space())
 
@@ -19,8 +31,13 @@ pub fn parse(line: Str, program: Program) -> Command fails Mistake {
   command: Command = match scanner.eat_word(token_bytes) {
     "step" => :move(:step, read_count(edit scanner))
     "back" => :move(:back, read_count(edit scanner))
+    "continue" => :move(:next_stop, read_count(edit scanner))
+    "reverse" => :move(:previous_stop, read_count(edit scanner))
     "goto" => :goto(read_goal(edit scanner))
     "print" => :print(read_things(edit scanner, program))
+    "watch" => :watch(read_named(edit scanner, program))
+    "break" => :break_at(read_break(edit scanner, program))
+    "clear" => :clear
     "quit" => :quit
     else => fail Mistake { message: "there's no such command" }
   }
@@ -44,9 +61,22 @@ fn read_goal(edit scanner: scan.Scanner) -> Position fails Mistake {
   Position { branches: branches.checked_add(1) else branches, address: 0 }
 }
 
+fn read_break(edit scanner: scan.Scanner, program: Program) -> Address fails Mistake {
+  word = scanner.eat_word(token_bytes)
+  address: Int? = if parse_number(word) is some(line) {
+    program.line_numbers.find(line)
+  } else {
+    Int(program.names.get(word) else fail expected("a line, or a name that the program defines"))
+  }
+
+  if address is some(at) and 0 <= at < program.code.size { return Address(at) }
+  fail Mistake { message: "there's no instruction there" }
+}
+
+fn read_number(edit scanner: scan.Scanner) -> Int? { parse_number(scanner.eat_word(token_bytes)) }
+
 // No run gets as far as the largest Int, so that stands for any number that's larger.
-fn read_number(edit scanner: scan.Scanner) -> Int? {
-  digits = scanner.eat_word(token_bytes)
+fn parse_number(digits: Str) -> Int? {
   if digits.is_empty() or not digits.bytes.all(byte => byte.is_digit()) { return none }
   digits.to_int() else Int.max_value()
 }

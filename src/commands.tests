@@ -33,6 +33,18 @@ test parsed {
   "print r1, r2"             => "expected a space"
   "goto 1"                   => "expected a branch and an address"
   "goto -1 0"                => "expected a branch and an address"
+  "break 4"                  => "break_at(0)"
+  "break spin"               => "break_at(2)"
+  "break 3"                  => "there's no instruction there"
+  "break 5"                  => "there's no instruction there"
+  "break 0"                  => "there's no instruction there"
+  "break end"                => "there's no instruction there"
+  "break total"              => "there's no instruction there"
+  "break lost"               => "expected a line, or a name that the program defines"
+  "break"                    => "expected a line, or a name that the program defines"
+  "watch"                    => "expected a register, a word in brackets, output or interrupts"
+  "watch r1 r2"              => "expected the line to end"
+  "clear r1"                 => "expected the line to end"
   "step 1 2"                 => "expected the line to end"
   "quit now"                 => "expected the line to end"
   "step2"                    => "there's no such command"

@@ -6,13 +6,15 @@ import ./event_log { Log }
 import ./messages
 import ./playhead { Playhead }
 import ./program { Program }
+import ./stops { Stops }
 import ./timeline { Timeline }
 
-pub type Debugger { source_lines: List<Str>, timeline: Timeline }
+pub type Debugger { source_lines: List<Str>, timeline: Timeline, stops: Stops }
 
 // `source` is the text that the program was assembled from.
 pub fn Debugger.new(program: Program, source: Str, log: Log) -> Debugger {
-  Debugger { source_lines: source.lines(), timeline: Timeline.new(Playhead.new(program, log)) }
+  timeline = Timeline.new(Playhead.new(program, log))
+  Debugger { source_lines: source.lines(), timeline, stops: Stops.new() }
 }
 
 // Each answer is whole lines, and is passed on as soon as it's known.
@@ -22,11 +24,13 @@ pub fn Debugger.obey<E>(edit self, command: Command, answer: fn(Str) fails E) fa
       match move {
         :step => @timeline.step()
         :back => @timeline.back()
+        :next_stop => @timeline.to_next_stop(@stops)
+        :previous_stop => @timeline.to_previous_stop(@stops)
       }
 
       view = @view()
       answer(view.text)
-      is_at_end = if move is :step { view.is_last } else { @timeline.here.steps == 0 }
+      is_at_end = if move.is_forwards { view.is_last } else { @timeline.here.steps == 0 }
       if is_at_end { break }
     }
     :goto(goal) => {
@@ -38,6 +42,9 @@ pub fn Debugger.obey<E>(edit self, command: Command, answer: fn(Str) fails E) fa
         named.map(each => "{each.spelling} = {each.thing.value_text(@timeline.here)}\n").join("")
       )
     }
+    :watch(named) => @stops.watch(named)
+    :break_at(address) => @stops.add_break(address)
+    :clear => @stops = Stops.new()
     :quit => {}
   }
 }
@@ -50,7 +57,14 @@ fn Debugger.view(self) -> View {
   var next = copy here
   end = next.step()
   what = if end is some(how) { messages.end_text(how) } else { @step_text() }
-  text = "{messages.place(here.machine.position, here.program)}: {what}\n"
+  var text = "{messages.place(here.machine.position, here.program)}: {what}\n"
+  for watched in @stops.watches {
+    thing = watched.thing
+    if thing.value(here) != thing.value(next) {
+      text.add("  {watched.spelling}: {thing.value_text(here)} -> {thing.value_text(next)}\n")
+    }
+  }
+
   View { text, is_last: end is not none }
 }
 

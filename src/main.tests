@@ -436,3 +436,173 @@ test "debug goes back, and to a moment by its place" with scenarios {
       """
   })
 }
+
+test "a watch finds the logger's lost sample" with scenarios {
+  with_tool(() => {
+    _ = run_command(record_failure)
+    input = "continue\nprint r4 [waiting] [taken] interrupts output\nwatch [waiting]\n"
+      + "reverse 2\ngoto 3700 0\ncontinue 3\nreverse 2\nprint r1\n"
+    expect run_command("debug logger.asm log", input: input) == CommandResult {
+      stdout: """
+        branch 29621, address 44 (line 42): the program reached a trap
+        r4 = 60
+        [waiting] = 0
+        [taken] = 61
+        interrupts = masked
+        output = 75
+        branch 29620, address 15 (line 28): store r1, [waiting]
+          [waiting]: 1 -> 0
+        branch 29348, address 49 (line 48): store r10, [waiting]
+          [waiting]: 0 -> 1
+        branch 3700, address 6 (line 17): filter: sub r3, 1
+        branch 3781, address 49 (line 48): store r10, [waiting]
+          [waiting]: 1 -> 2
+        branch 3782, address 15 (line 28): store r1, [waiting]
+          [waiting]: 2 -> 0
+        branch 4194, address 49 (line 48): store r10, [waiting]
+          [waiting]: 0 -> 1
+        branch 3782, address 15 (line 28): store r1, [waiting]
+          [waiting]: 2 -> 0
+        branch 3781, address 49 (line 48): store r10, [waiting]
+          [waiting]: 1 -> 2
+        r1 = 1
+
+        """,
+    }
+  })
+}
+
+test "a break stops where an interrupt lands, and again after it" with scenarios {
+  with_tool(() => {
+    _ = run_command(record_failure)
+    input = "goto 3780 13\nwatch interrupts\nstep 3\nprint interrupts\nback 2\nclear\n"
+      + "break 27\ncontinue\nback\nreverse\nclear\nbreak tick\nreverse\n"
+    expect run_command("debug logger.asm log", input: input) == CommandResult {
+      stdout: """
+        branch 3780, address 13 (line 26): load r1, [waiting]
+        branch 3780, address 14 (line 27): timer interrupt
+          interrupts: enabled -> in a handler
+        branch 3781, address 45 (line 44): tick:   input r10, sensor
+        branch 3781, address 46 (line 45): store r10, [sample]
+        interrupts = in a handler
+        branch 3781, address 45 (line 44): tick:   input r10, sensor
+        branch 3780, address 14 (line 27): timer interrupt
+          interrupts: enabled -> in a handler
+        branch 3782, address 14 (line 27): sub r1, 1
+        branch 3781, address 53 (line 52): resume
+        branch 3780, address 14 (line 27): timer interrupt
+        branch 3376, address 45 (line 44): tick:   input r10, sensor
+
+        """,
+    }
+  })
+}
+
+test "debug never gets past a departure" with scenarios {
+  with_tool(() => {
+    _ = run_command(record_failure)
+    write_file("fixed.asm", logger.replace(second_nop, "enable ;").replace("nop", "disable"))
+    input = "continue\nstep\ngoto 29621 44\nwatch interrupts\nback 2\nprint [1]\n"
+    expect run_command("debug fixed.asm log", input: input) == CommandResult {
+      stdout: """
+        branch 3780, address 14 (line 27): departs: the program has interrupts masked here
+        branch 3780, address 14 (line 27): departs: the program has interrupts masked here
+        branch 3780, address 14 (line 27): departs: the program has interrupts masked here
+        branch 3780, address 13 (line 26): load r1, [waiting]
+        branch 3780, address 12 (line 25): disable                     ; The fix is `disable` here...
+          interrupts: enabled -> masked
+        [1] = 1
+
+        """,
+      stderr: """
+        irr: the log was recorded with another program
+
+        """,
+    }
+  })
+}
+
+test "bad commands answer and change nothing" with scenarios {
+  with_tool(() => {
+    _ = run_command(record_failure)
+    input = "step\nbreak 12\nwatch [16384]\nprint r1 r16\nstep 0\nleap\n\nstep\nquit\nstep\n"
+    expect run_command("debug logger.asm log", input: input) == CommandResult {
+      exit_code: 2,
+      stdout: """
+        branch 0, address 1 (line 11): idle:   load r1, [waiting]
+        branch 0, address 2 (line 12): beq r1, 0, idle
+
+        """,
+      stderr: """
+        irr: 'watch [16384]': word 16384 is outside memory
+        irr: 'print r1 r16': expected a register, a word in brackets, output or interrupts
+        irr: 'step 0': expected a count of at least 1
+        irr: 'leap': there's no such command
+
+        """,
+    }
+  })
+}
+
+const calls = """
+          mov r1, -1
+  again:  call greet
+          store r0, [5]   ; It's 0 already.
+          jump again
+
+  greet:  output "hi"
+          ret
+
+  """
+
+test "watches see calls and output, but not a store of the same value" with scenarios {
+  with_tool(() => {
+    write_file("calls.asm", calls)
+    expect run_command("record calls.asm log --seed 1 --max-cycles 10").stdout == "hihi"
+    input = "back\nwatch [16383]\nwatch sp\nwatch r15\nwatch [5]\nwatch output\ncontinue 99\n"
+      + "continue\nprint\nclear\nbreak 6\nreverse 99\ngoto 1 0\ngoto 1 7\n"
+    expect run_command("debug calls.asm log", input: input) == CommandResult {
+      stdout: """
+        branch 0, address 0 (line 1): mov r1, -1
+        branch 0, address 1 (line 2): again:  call greet
+          [16383]: 0 -> 2
+          sp: 16384 -> 16383
+        branch 1, address 4 (line 6): greet:  output "hi"
+          output: 0 -> 1
+        branch 1, address 5 (line 6): greet:  output "hi"
+          output: 1 -> 2
+        branch 1, address 6 (line 7): ret
+          sp: 16383 -> 16384
+        branch 3, address 1 (line 2): again:  call greet
+          sp: 16384 -> 16383
+        branch 4, address 4 (line 6): greet:  output "hi"
+          output: 2 -> 3
+        branch 4, address 5 (line 6): greet:  output "hi"
+          output: 3 -> 4
+        branch 4, address 6 (line 7): the program was stopped
+        branch 4, address 6 (line 7): the program was stopped
+        r1 = 4294967295
+        r2 = 0
+        r3 = 0
+        r4 = 0
+        r5 = 0
+        r6 = 0
+        r7 = 0
+        r8 = 0
+        r9 = 0
+        r10 = 0
+        r11 = 0
+        r12 = 0
+        r13 = 0
+        r14 = 0
+        r15 = 16383
+        branch 4, address 4 (line 6): greet:  output "hi"
+        branch 1, address 4 (line 6): greet:  output "hi"
+        branch 0, address 0 (line 1): mov r1, -1
+        branch 1, address 4 (line 6): greet:  output "hi"
+        branch 2, address 2 (line 3): store r0, [5]   ; It's 0 already.
+
+        """,
+    }
+  })
+}

@@ -4,6 +4,7 @@ must only panic explicitly
 import ./machine { Position }
 import ./playhead { Playhead }
 import ./snapshots { Limits, Snapshots }
+import ./stops { Stops }
 
 pub type Timeline { pub readonly here: Playhead, snapshots: Snapshots }
 
@@ -21,6 +22,48 @@ pub fn Timeline.back(edit self) {
 pub fn Timeline.go_to(edit self, goal: Position) {
   @here = @snapshots.latest(kept => kept.machine.position.is_before(goal))
   while @here.machine.position.is_before(goal) and @snapshots.step(edit @here) is none {}
+}
+
+// Goes to the nearest stop after this moment, or else the last moment.
+pub fn Timeline.to_next_stop(edit self, stops: Stops) {
+  // A stop is only known once its step has run, so a copy goes ahead.
+  var scout = copy @here
+  _ = @snapshots.step(edit scout)
+  match pass_stop(edit scout, edit @snapshots, stops, Int.max_value()) {
+    some(stop) => @seek(stop)
+    none => @here = scout
+  }
+}
+
+// Goes to the nearest stop before this moment, or else the first moment.
+pub fn Timeline.to_previous_stop(edit self, stops: Stops) {
+  // The stretches between snapshots are searched from the latest to the earliest, each forwards.
+  var end = @here.steps, found: Int? = none
+  while found is none and end > 0 {
+    var scout = copy @snapshots.latest(kept => kept.steps < end)
+    start = scout.steps
+    while pass_stop(edit scout, edit @snapshots, stops, end) is some(stop) { found = stop }
+    end = start
+  }
+
+  @seek(found else 0)
+}
+
+// Runs through the first stop from the scout's moment on, and returns that stop's count of steps.
+// With no stop, it runs to `end` or the last moment.
+fn pass_stop(edit scout: Playhead, edit snapshots: Snapshots, stops: Stops, end: Int) -> Int? {
+  values = stops.watches.map(watched => watched.thing.value(scout))
+  while scout.steps < end {
+    steps = scout.steps
+    is_break = stops.has_break(scout.machine.position.address)
+    if snapshots.step(edit scout) is not none { break }
+    if is_break { return steps }
+    for index, watched in stops.watches {
+      if watched.thing.value(scout) != values[index] { return steps }
+    }
+  }
+
+  none
 }
 
 // Goes to the moment that's that many steps after the first.

@@ -1,6 +1,7 @@
 import random
 import ./event_log
 import ./helpers { random_run }
+import ./things { Named, Thing }
 
 // The snapshots are thinned out and replaced many times in a short run.
 const few = Limits { interval: 2, recent: 3, spread: 6 }
@@ -12,13 +13,67 @@ fn every_moment(first: Playhead) -> List<Playhead> {
   moments
 }
 
+// Whether each moment is a stop. The stack is at word 20 or 1020, and stores go to the first 33.
+fn random_stops(edit rng: random.Rng, moments: [Playhead]) -> (Stops, List<Bool>) {
+  var stops = Stops.new(), is_stop = List.filled(moments.size, false)
+  for _ in 0..rng.below(3) {
+    thing: Thing = match rng.below(7) {
+      0 => :register(u8(rng.below(6)))
+      1 => :register(15)
+      2 => :word(rng.below(34))
+      3 => :word(19 + 1000 * rng.below(2))
+      4 => :output
+      5 => :interrupts
+      else => {
+        address = u16(rng.below(27))
+        stops.add_break(address)
+        for index, moment in moments {
+          if moment.machine.position.address == address { is_stop[index] = true }
+        }
+
+        continue
+      }
+    }
+
+    stops.watch(Named { thing, spelling: "" })
+    for index in 1..moments.size {
+      if thing.value_text(moments[index - 1]) != thing.value_text(moments[index]) {
+        is_stop[index - 1] = true
+      }
+    }
+  }
+
+  (stops, is_stop)
+}
+
+test "continue and reverse each visit every stop, and nothing else" (seed: Int) {
+  (program, log) = random_run(seed, 150)
+  moments = every_moment(Playhead.new(program, event_log.parse(log)))
+  var timeline = Timeline.new(moments[0], few), rng = random.stream(seed, 2)
+  for _ in 0..4 {
+    (stops, is_stop) = random_stops(edit rng, moments)
+    for index in 1..moments.size {
+      if not is_stop[index] and index < moments.size - 1 { continue }
+      timeline.to_next_stop(stops)
+      expect timeline.here.steps == index
+    }
+
+    for index in reverse 0..moments.size - 1 {
+      if not is_stop[index] and index > 0 { continue }
+      timeline.to_previous_stop(stops)
+      expect timeline.here.steps == index
+    }
+  }
+}
+
 test "any series of moves agrees with a list of every moment" (seed: Int) {
   (program, log) = random_run(seed, 150)
   moments = every_moment(Playhead.new(program, event_log.parse(log)))
   last = moments.size - 1
   var timeline = Timeline.new(moments[0], few), index = 0, rng = random.stream(seed, 2)
+  var (stops, is_stop) = random_stops(edit rng, moments)
   for _ in 0..60 {
-    match rng.below(3) {
+    match rng.below(6) {
       0 => {
         timeline.step()
         index = min(index + 1, last)
@@ -27,6 +82,15 @@ test "any series of moves agrees with a list of every moment" (seed: Int) {
         timeline.back()
         index = max(index - 1, 0)
       }
+      2 => {
+        timeline.to_next_stop(stops)
+        index = if is_stop[index + 1..].find(true) is some(gap) { index + 1 + gap } else { last }
+      }
+      3 => {
+        timeline.to_previous_stop(stops)
+        index = is_stop[..index].find_last_where(is_one => is_one) else 0
+      }
+      4 => (stops, is_stop) = random_stops(edit rng, moments)
       else => {
         goal = Position {
           branches: rng.below(moments[last].machine.position.branches + 2),
