@@ -42,7 +42,7 @@ pub fn Debugger.obey<E>(edit self, command: Command, answer: fn(Str) fails E) fa
         named.map(each => "{each.spelling} = {each.thing.value_text(@timeline.here)}\n").join("")
       )
     }
-    :watch(named) => @stops.watch(named)
+    :watch(named) => @stops.watch(named, @timeline.here.program.code)
     :break_at(address) => @stops.add_break(address)
     :clear => @stops = Stops.new()
     :quit => {}

@@ -5,6 +5,7 @@ import ./event_log { Event, Events, Log }
 import ./machine { Ending, Machine }
 import ./program { Line, Program }
 import ./replayer { Reason }
+import ./stops { Stops }
 
 // Why the last moment has no step.
 pub type End = finished(Ending?) | departed(Reason)
@@ -42,6 +43,26 @@ pub inline fn Playhead.step(edit self) -> End? {
   @steps += 1
   if @machine.position == @next_event.position { @pass_checkpoints() }
   none
+}
+
+// A faster way to take the steps that plainly aren't stops. It goes no further than `end` steps
+// from the first moment, and leaves the log's events to `step`.
+pub fn Playhead.skip(edit self, stops: Stops, end: Int) {
+  code = @program.code
+  goal = @next_event.position
+  var steps = @steps
+  while steps < end and @machine.position.is_before(goal) and stops.rules_out(@machine, code) {
+    match @machine.step(code) {
+      some(:wants_input(_) | :ended(_)) => break
+      some(:wrote(_)) => @output_size += 1
+      some(:unmasked) | none => {}
+    }
+
+    steps += 1
+  }
+
+  @steps = steps
+  @pass_checkpoints()
 }
 
 fn Playhead.perform_event(edit self) -> End? {

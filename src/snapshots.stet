@@ -31,15 +31,20 @@ pub inline fn Snapshots.step(edit self, edit playhead: Playhead) -> End? {
   none
 }
 
-fn Snapshots.keep(edit self, take moment: Playhead) {
-  @recent[moment.steps / @limits.interval % @limits.recent] = moment
+// The last moment before the next copy is due, in steps.
+pub fn Snapshots.before_next(self, playhead: Playhead) -> Int {
+  playhead.steps | (@limits.interval - 1)
+}
 
+fn Snapshots.keep(edit self, take moment: Playhead) {
   spacing = @spread.first()?.steps else @limits.interval
-  if moment.steps - (@spread.last() else @first).steps < spacing { return }
-  @spread.push(moment)
+  if moment.steps - (@spread.last() else @first).steps >= spacing { @spread.push(moment) }
 
   // Dropping every other one doubles the spacing.
   if @spread.size >= @limits.spread { @spread.retain(kept => kept.steps / spacing % 2 == 0) }
+
+  slot = moment.steps / @limits.interval % @limits.recent
+  @recent[slot] = moment
 }
 
 // The latest snapshot that's early enough, or else the first moment.

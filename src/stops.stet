@@ -1,20 +1,43 @@
 // The breaks and watches, which decide where `continue` and `reverse` stop.
 must only panic explicitly
 
-import ./program { Address }
+import ./machine { Machine }
+import ./memory
+import ./program { Address, Code }
 import ./things { Named }
 
 pub type Stops {
-  pub readonly watches: List<Named> = [],                 // in the order watched
-  breaks: Box<[Bool; 65_536]> = Box.of([false; 65_536]),  // by Address
+  pub readonly watches: List<Named> = [],  // in the order watched
+  pub readonly breaks: Set<Address> = Set(),
+
+  // These let a search rule out most moments at a cost that doesn't grow with the number of stops.
+  suspect_addresses: Box<[Bool; 65_536]> = Box.of([false; 65_536]),
+  watched_words: Box<[Bool; memory.word_count]> = Box.of([false; memory.word_count]),
 }
 
 pub fn Stops.new() -> Stops { Stops {} }
 
-pub fn Stops.watch(edit self, take named: Named) {
-  if not @watches.any(watched => watched.thing == named.thing) { @watches.push(named) }
+pub fn Stops.watch(edit self, take named: Named, code: Code) {
+  if @watches.any(watched => watched.thing == named.thing) { return }
+  if named.thing is :word(address) { @watched_words[address] = true }
+  for address, instruction in code {
+    if named.thing.may_be_changed_by(instruction) { @suspect_addresses[address] = true }
+  }
+
+  @watches.push(named)
 }
 
-pub fn Stops.add_break(edit self, address: Address) { @breaks[address] = true }
+pub fn Stops.add_break(edit self, address: Address) {
+  @breaks.add(address)
+  @suspect_addresses[address] = true
+}
 
-pub fn Stops.has_break(self, address: Address) -> Bool { @breaks[address] }
+// Whether it's plain, without running it, that the machine's next instruction isn't a stop.
+pub inline fn Stops.rules_out(self, machine: Machine, code: Code) -> Bool {
+  address = machine.position.address
+  if address >= code.size or @suspect_addresses[address] { return false }
+  instruction = code[address]
+  if instruction.op != :store { return true }
+  word = machine.registers[instruction.base] +% instruction.constant
+  word < memory.word_count and not @watched_words[word]
+}

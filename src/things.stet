@@ -3,7 +3,7 @@ must only panic explicitly
 
 import ./memory { WordAddress }
 import ./playhead { Playhead }
-import ./program { Register }
+import ./program { Instruction, Register }
 
 pub type Thing = register(Register) | word(WordAddress) | output | interrupts
 
@@ -27,6 +27,20 @@ pub inline fn Thing.value(self, moment: Playhead) -> Int {
 
 pub fn Thing.value_text(self, moment: Playhead) -> Text {
   if self is :interrupts { interrupts_at(moment).description } else { "{@value(moment)}" }
+}
+
+// This leaves out `store`, since which word that changes is only known as it runs.
+pub fn Thing.may_be_changed_by(self, instruction: Instruction) -> Bool {
+  op = instruction.op
+  match self {
+    :register(register) => {
+      (register == instruction.register and op.operands.has(:destination))
+        or (register == program.stack_register and op is :push | :pop | :call | :ret)
+    }
+    :word(_) => op is :push | :call
+    :output => op is :output
+    :interrupts => op is :enable | :disable | :resume
+  }
 }
 
 fn interrupts_at(moment: Playhead) -> Interrupts {

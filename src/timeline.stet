@@ -54,8 +54,9 @@ pub fn Timeline.to_previous_stop(edit self, stops: Stops) {
 fn pass_stop(edit scout: Playhead, edit snapshots: Snapshots, stops: Stops, end: Int) -> Int? {
   values = stops.watches.map(watched => watched.thing.value(scout))
   while scout.steps < end {
+    scout.skip(stops, min(end - 1, snapshots.before_next(scout)))
     steps = scout.steps
-    is_break = stops.has_break(scout.machine.position.address)
+    is_break = stops.breaks.has(scout.machine.position.address)
     if snapshots.step(edit scout) is not none { break }
     if is_break { return steps }
     for index, watched in stops.watches {

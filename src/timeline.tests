@@ -35,7 +35,7 @@ fn random_stops(edit rng: random.Rng, moments: [Playhead]) -> (Stops, List<Bool>
       }
     }
 
-    stops.watch(Named { thing, spelling: "" })
+    stops.watch(Named { thing, spelling: "" }, moments[0].program.code)
     for index in 1..moments.size {
       if thing.value_text(moments[index - 1]) != thing.value_text(moments[index]) {
         is_stop[index - 1] = true
