@@ -9,12 +9,12 @@ import ./program { Program }
 import ./stops { Stops }
 import ./timeline { Timeline }
 
-pub type Debugger { source_lines: List<Str>, timeline: Timeline, stops: Stops }
+pub type Debugger { source_lines: List<Str>, timeline: Timeline }
 
 // `source` is the text that the program was assembled from.
 pub fn Debugger.new(program: Program, source: Str, log: Log) -> Debugger {
   timeline = Timeline.new(Playhead.new(program, log))
-  Debugger { source_lines: source.lines(), timeline, stops: Stops.new() }
+  Debugger { source_lines: source.lines(), timeline }
 }
 
 // Each answer is whole lines, and is passed on as soon as it's known.
@@ -24,8 +24,8 @@ pub fn Debugger.obey<E>(edit self, command: Command, answer: fn(Str) fails E) fa
       match move {
         :step => @timeline.step()
         :back => @timeline.back()
-        :next_stop => @timeline.to_next_stop(@stops)
-        :previous_stop => @timeline.to_previous_stop(@stops)
+        :next_stop => @timeline.to_next_stop()
+        :previous_stop => @timeline.to_previous_stop()
       }
 
       view = @view()
@@ -42,9 +42,11 @@ pub fn Debugger.obey<E>(edit self, command: Command, answer: fn(Str) fails E) fa
         named.map(each => "{each.spelling} = {each.thing.value_text(@timeline.here)}\n").join("")
       )
     }
-    :watch(named) => @stops.watch(named, @timeline.here.program.code)
-    :break_at(address) => @stops.add_break(address)
-    :clear => @stops = Stops.new()
+    :watch(named) => {
+      @timeline.set_stops(@timeline.stops.with_watch(named, @timeline.here.program.code))
+    }
+    :break_at(address) => @timeline.set_stops(@timeline.stops.with_break(address))
+    :clear => @timeline.set_stops(Stops.new())
     :quit => {}
   }
 }
@@ -58,7 +60,7 @@ fn Debugger.view(self) -> View {
   end = next.step()
   what = if end is some(how) { messages.end_text(how) } else { @step_text() }
   var text = "{messages.place(here.machine.position, here.program)}: {what}\n"
-  for watched in @stops.watches {
+  for watched in @timeline.stops.watches {
     thing = watched.thing
     if thing.value(here) != thing.value(next) {
       text.add("  {watched.spelling}: {thing.value_text(here)} -> {thing.value_text(next)}\n")

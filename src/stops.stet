@@ -17,19 +17,23 @@ pub type Stops {
 
 pub fn Stops.new() -> Stops { Stops {} }
 
-pub fn Stops.watch(edit self, take named: Named, code: Code) {
-  if @watches.any(watched => watched.thing == named.thing) { return }
-  if named.thing is :word(address) { @watched_words[address] = true }
+pub fn Stops.with_watch(self, take named: Named, code: Code) -> Stops {
+  var stops = copy self
+  if @watches.any(watched => watched.thing == named.thing) { return stops }
+  if named.thing is :word(address) { stops.watched_words[address] = true }
   for address, instruction in code {
-    if named.thing.may_be_changed_by(instruction) { @suspect_addresses[address] = true }
+    if named.thing.may_be_changed_by(instruction) { stops.suspect_addresses[address] = true }
   }
 
-  @watches.push(named)
+  stops.watches.push(named)
+  stops
 }
 
-pub fn Stops.add_break(edit self, address: Address) {
-  @breaks.add(address)
-  @suspect_addresses[address] = true
+pub fn Stops.with_break(self, address: Address) -> Stops {
+  var stops = copy self
+  stops.breaks.add(address)
+  stops.suspect_addresses[address] = true
+  stops
 }
 
 // Whether it's plain, without running it, that the machine's next instruction isn't a stop.

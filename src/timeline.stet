@@ -6,10 +6,23 @@ import ./playhead { Playhead }
 import ./snapshots { Limits, Snapshots }
 import ./stops { Stops }
 
-pub type Timeline { pub readonly here: Playhead, snapshots: Snapshots }
+// The moments from `start` up to `end`, and the stops among them, all counted in steps.
+data Stretch { start: Int = 0, end: Int = 0, found: List<Int> = [] }
+
+pub type Timeline {
+  pub readonly here: Playhead,
+  pub readonly stops: Stops = Stops.new(),
+  snapshots: Snapshots,
+  searched: Stretch = Stretch {},  // kept so that a series of `reverse`s searches each moment once
+}
 
 pub fn Timeline.new(take first: Playhead, limits: Limits = Limits {}) -> Timeline {
   Timeline { here: first, snapshots: Snapshots.new(first, limits) }
+}
+
+pub fn Timeline.set_stops(edit self, take stops: Stops) {
+  @stops = stops
+  @searched = Stretch {}
 }
 
 pub fn Timeline.step(edit self) { _ = @snapshots.step(edit @here) }
@@ -25,28 +38,39 @@ pub fn Timeline.go_to(edit self, goal: Position) {
 }
 
 // Goes to the nearest stop after this moment, or else the last moment.
-pub fn Timeline.to_next_stop(edit self, stops: Stops) {
+pub fn Timeline.to_next_stop(edit self) {
   // A stop is only known once its step has run, so a copy goes ahead.
   var scout = copy @here
   _ = @snapshots.step(edit scout)
-  match pass_stop(edit scout, edit @snapshots, stops, Int.max_value()) {
+  match pass_stop(edit scout, edit @snapshots, @stops, Int.max_value()) {
     some(stop) => @seek(stop)
     none => @here = scout
   }
 }
 
 // Goes to the nearest stop before this moment, or else the first moment.
-pub fn Timeline.to_previous_stop(edit self, stops: Stops) {
+pub fn Timeline.to_previous_stop(edit self) {
   // The stretches between snapshots are searched from the latest to the earliest, each forwards.
-  var end = @here.steps, found: Int? = none
-  while found is none and end > 0 {
-    var scout = copy @snapshots.latest(kept => kept.steps < end)
-    start = scout.steps
-    while pass_stop(edit scout, edit @snapshots, stops, end) is some(stop) { found = stop }
-    end = start
+  var end = @here.steps, stop: Int? = none
+  while stop is none and end > 0 {
+    if not (@searched.start < end <= @searched.end) { @search_before(end) }
+    stop = @searched.found.last_where(steps => steps < end)
+    end = @searched.start
   }
 
-  @seek(found else 0)
+  @seek(stop else 0)
+}
+
+// Searches a stretch that reaches up to `end`.
+fn Timeline.search_before(edit self, end: Int) {
+  var scout = copy @snapshots.latest(kept => kept.steps < end)
+  var stretch = Stretch { start: scout.steps, end }
+  while pass_stop(edit scout, edit @snapshots, @stops, end) is some(stop) {
+    if stretch.found.size >= @snapshots.limits.stops { stretch = Stretch { start: stop, end } }
+    stretch.found.push(stop)
+  }
+
+  @searched = stretch
 }
 
 // Runs through the first stop from the scout's moment on, and returns that stop's count of steps.

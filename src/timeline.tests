@@ -4,7 +4,7 @@ import ./helpers { random_run }
 import ./things { Named, Thing }
 
 // The snapshots are thinned out and replaced many times in a short run.
-const few = Limits { interval: 2, recent: 3, spread: 6 }
+const few = Limits { interval: 2, recent: 3, spread: 6, stops: 3 }
 
 // The slow model keeps every moment.
 fn every_moment(first: Playhead) -> List<Playhead> {
@@ -13,8 +13,13 @@ fn every_moment(first: Playhead) -> List<Playhead> {
   moments
 }
 
-// Whether each moment is a stop. The stack is at word 20 or 1020, and stores go to the first 33.
-fn random_stops(edit rng: random.Rng, moments: [Playhead]) -> (Stops, List<Bool>) {
+// Returns whether each moment is a stop. The stack is at word 20 or 1020, and most stores go to the
+// first 33.
+fn set_random_stops(
+  edit timeline: Timeline,
+  edit rng: random.Rng,
+  moments: [Playhead],
+) -> List<Bool> {
   var stops = Stops.new(), is_stop = List.filled(moments.size, false)
   for _ in 0..rng.below(3) {
     thing: Thing = match rng.below(7) {
@@ -26,7 +31,7 @@ fn random_stops(edit rng: random.Rng, moments: [Playhead]) -> (Stops, List<Bool>
       5 => :interrupts
       else => {
         address = u16(rng.below(27))
-        stops.add_break(address)
+        stops = stops.with_break(address)
         for index, moment in moments {
           if moment.machine.position.address == address { is_stop[index] = true }
         }
@@ -35,7 +40,7 @@ fn random_stops(edit rng: random.Rng, moments: [Playhead]) -> (Stops, List<Bool>
       }
     }
 
-    stops.watch(Named { thing, spelling: "" }, moments[0].program.code)
+    stops = stops.with_watch(Named { thing, spelling: "" }, moments[0].program.code)
     for index in 1..moments.size {
       if thing.value_text(moments[index - 1]) != thing.value_text(moments[index]) {
         is_stop[index - 1] = true
@@ -43,7 +48,8 @@ fn random_stops(edit rng: random.Rng, moments: [Playhead]) -> (Stops, List<Bool>
     }
   }
 
-  (stops, is_stop)
+  timeline.set_stops(stops)
+  is_stop
 }
 
 test "continue and reverse each visit every stop, and nothing else" (seed: Int) {
@@ -51,16 +57,16 @@ test "continue and reverse each visit every stop, and nothing else" (seed: Int) 
   moments = every_moment(Playhead.new(program, event_log.parse(log)))
   var timeline = Timeline.new(moments[0], few), rng = random.stream(seed, 2)
   for _ in 0..4 {
-    (stops, is_stop) = random_stops(edit rng, moments)
+    is_stop = set_random_stops(edit timeline, edit rng, moments)
     for index in 1..moments.size {
       if not is_stop[index] and index < moments.size - 1 { continue }
-      timeline.to_next_stop(stops)
+      timeline.to_next_stop()
       expect timeline.here.steps == index
     }
 
     for index in reverse 0..moments.size - 1 {
       if not is_stop[index] and index > 0 { continue }
-      timeline.to_previous_stop(stops)
+      timeline.to_previous_stop()
       expect timeline.here.steps == index
     }
   }
@@ -71,7 +77,7 @@ test "any series of moves agrees with a list of every moment" (seed: Int) {
   moments = every_moment(Playhead.new(program, event_log.parse(log)))
   last = moments.size - 1
   var timeline = Timeline.new(moments[0], few), index = 0, rng = random.stream(seed, 2)
-  var (stops, is_stop) = random_stops(edit rng, moments)
+  var is_stop = set_random_stops(edit timeline, edit rng, moments)
   for _ in 0..60 {
     match rng.below(6) {
       0 => {
@@ -83,14 +89,14 @@ test "any series of moves agrees with a list of every moment" (seed: Int) {
         index = max(index - 1, 0)
       }
       2 => {
-        timeline.to_next_stop(stops)
+        timeline.to_next_stop()
         index = if is_stop[index + 1..].find(true) is some(gap) { index + 1 + gap } else { last }
       }
       3 => {
-        timeline.to_previous_stop(stops)
+        timeline.to_previous_stop()
         index = is_stop[..index].find_last_where(is_one => is_one) else 0
       }
-      4 => (stops, is_stop) = random_stops(edit rng, moments)
+      4 => is_stop = set_random_stops(edit timeline, edit rng, moments)
       else => {
         goal = Position {
           branches: rng.below(moments[last].machine.position.branches + 2),
