@@ -82,7 +82,7 @@ printf 'IRRL\1\0\0\0\0\100\200\200\200\200\200\200\200\200\1\0\0\0\0\0\0\0\0\0\0
 # Runs a command that would never end, with 10 seconds of CPU, and saves its exit code in a file.
 limited() {
   code=0
-  (ulimit -t 10; exec "$PROGRAM" "$@") 2> err || code=$?
+  (ulimit -t 10; exec "$PROGRAM" "$@") < commands 2> err || code=$?
   echo $code > code
 }
 
@@ -91,7 +91,9 @@ expect_stopped() {
 }
 
 # However its output is lost, a command stops there.
-for command in 'record forever.asm new.log' 'replay forever.asm endless.log'; do
+echo step 99999999999999999999 > commands
+for command in 'record forever.asm new.log' 'replay forever.asm endless.log' \
+  'debug forever.asm endless.log'; do
   if [ -w /dev/full ]; then
     limited $command > /dev/full
     expect_stopped 2 "$command, on a full disk"
@@ -104,6 +106,6 @@ for command in 'record forever.asm new.log' 'replay forever.asm endless.log'; do
   limited $command | true
   case $command in
     record*) expect_stopped 2 "$command, with no reader" ;;
-    replay*) expect_stopped 141 "$command, with no reader" ;;
+    replay* | debug*) expect_stopped 141 "$command, with no reader" ;;
   esac
 done
