@@ -75,5 +75,6 @@ fn Debugger.step_text(self) -> Text {
   if here.interrupt() is some(line) { return messages.action_text(:interrupt(line)) }
   number = here.program.line_numbers.get(here.machine.position.address)
     else panic("a step runs an instruction or enters a handler")
-  (@source_lines.get(number - 1) else panic("the program came from this source")).trim()
+  if not (1 <= number <= @source_lines.size) { panic("the program came from this source") }
+  @source_lines[number - 1].trim()
 }

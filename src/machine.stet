@@ -296,7 +296,7 @@ pub fn Machine.checksums(self) -> Checksums {
 pub spec fn can_branch(machine: Machine) -> Bool { machine.position.branches < Int.max_value() }
 
 // A branch count that can't grow is left alone, so that this is defined for every machine.
-fn stepped(machine: Machine, code: Code) -> Machine {
+pub fn stepped(machine: Machine, code: Code) -> Machine {
   claim never panics
   claim is_same_or_later(result, machine) and machine.printed.is_prefix_of(result.printed)
 

@@ -2,9 +2,11 @@
 must only panic explicitly
 
 import ./event_log { Event, Events, Log }
-import ./machine { Ending, Machine }
+import ./history { after_action }
+import ./machine { Ending, Machine, can_branch, ends_with }
+import ./moments { State, agrees, moment, past_checkpoints }
 import ./program { Line, Program }
-import ./replayer { Reason }
+import ./replayer { Reason, is_true_of }
 import ./stops { Stops }
 
 // Why the last moment has no step.
@@ -13,45 +15,69 @@ pub type End = finished(Ending?) | departed(Reason)
 pub type Playhead {
   pub readonly program: read Program,
   pub readonly machine: Machine,
-  pub readonly steps: Int = 0,  // since the first moment
-  pub readonly output_size: Int = 0,
-  next_event: Event,
-  later_events: Events,
+  pub readonly steps: Size = 0,  // since the first moment
+  pub readonly output_size: Size = 0,
+  upcoming: Upcoming,
 }
+  // However it got here, its whole state is the one that the program and the log give.
+  claim identical(
+    moment(@program, @upcoming.all, @steps),
+    some(State { machine: @machine, followed: @upcoming.index() }),
+  )
+  claim @output_size == @machine.printed.size
+  claim @machine.position.branches <= @steps
+  claim not agrees(@upcoming.event, @machine)
 
 pub fn Playhead.new(program: Program, log: Log) -> Playhead {
-  var events = log.events()
-  next_event = take_event(edit events)
-  var first = Playhead { program, machine: Machine.new(), next_event, later_events: events }
-  first.pass_checkpoints()
-  first
+  claim result.steps == 0 and identical(result.program, program) and result.events() == log.listed()
+
+  machine = Machine.new()
+  var upcoming = Upcoming.new(log)
+  upcoming.pass_checkpoints(machine)
+  Playhead { program, machine, upcoming }
 }
 
 // Runs one instruction or enters a handler. At the last moment it changes nothing, and says why.
 pub inline fn Playhead.step(edit self) -> End? {
-  if @machine.position.is_before(@next_event.position) {
+  claim @is_same_run(old self)
+  claim (result is not none) == (old self).is_last()
+  claim if result is none { @steps == old @steps + 1 } else { identical(self, old self) }
+
+  if @machine.position.is_before(@upcoming.event.position) {
     match @machine.step(@program.code) {
       some(:wants_input(device)) => return :departed(:unlogged_input(device))
       some(:ended(ending)) => return :departed(:ended(ending))
       some(:wrote(_)) => @output_size += 1
       some(:unmasked) | none => {}
     }
-  } else if @perform_event() is some(end) {
+  } else if @upcoming.perform(edit @machine, @program) is some(end) {
     return end
   }
 
   @steps += 1
-  if @machine.position == @next_event.position { @pass_checkpoints() }
+  if @machine.position == @upcoming.event.position { @upcoming.pass_checkpoints(@machine) }
   none
 }
 
 // A faster way to take the steps that plainly aren't stops. It goes no further than `end` steps
 // from the first moment, and leaves the log's events to `step`.
 pub fn Playhead.skip(edit self, stops: Stops, end: Int) {
+  claim @is_same_run(old self) and old @steps <= @steps <= max(old @steps, end)
+
   code = @program.code
-  goal = @next_event.position
-  var steps = @steps
+  goal = @upcoming.event.position
+  var steps: Size = @steps
   while steps < end and @machine.position.is_before(goal) and stops.rules_out(@machine, code) {
+    invariant identical(
+      moment(@program, @upcoming.all, steps),
+      some(State {
+        machine: @machine,
+        followed: past_checkpoints(@machine, @upcoming.all, @upcoming.index()),
+      }),
+    )
+    invariant @output_size == @machine.printed.size
+    invariant @machine.position.branches <= steps
+
     match @machine.step(code) {
       some(:wants_input(_) | :ended(_)) => break
       some(:wrote(_)) => @output_size += 1
@@ -62,36 +88,66 @@ pub fn Playhead.skip(edit self, stops: Stops, end: Int) {
   }
 
   @steps = steps
-  @pass_checkpoints()
+  @upcoming.pass_checkpoints(@machine)
 }
 
-fn Playhead.perform_event(edit self) -> End? {
-  if @machine.position != @next_event.position { return :departed(:went_past) }
-  replayer.perform(edit @machine, @program, @next_event.action) catch reason {
-    return :departed(reason)
-  }
+// The interrupt that the log has at this moment.
+pub fn Playhead.interrupt(self) -> Line? {
+  :interrupt(line) = @upcoming.event.action else return none
+  if @machine.position == @upcoming.event.position { line } else { none }
+}
 
-  if @next_event.action is :finish(ending, _) { return :finished(ending) }
-  @next_event = take_event(edit @later_events)
+// The log's next event, and the rest.
+type Upcoming { event: Event, later: Events, all: ProofOnly<List<Event>> }
+  claim @later.remaining().size < @all.size
+  claim @all[@all.size - @later.remaining().size - 1..] == [@event] + @later.remaining()
+
+fn Upcoming.new(log: Log) -> Upcoming {
+  claim result.all == log.listed() and result.index() == 0
+
+  var later = log.events()
+  event = later.next() else panic("a parsed log ends with a finish")
+  Upcoming { event, later, all: proof_only(log.listed()) }
+}
+
+fn Upcoming.advance(edit self) {
+  claim @all == old @all and @index() == (old self).index() + 1
+
+  @event = @later.next() else panic("a parsed log ends with a finish")
+}
+
+fn Upcoming.perform(edit self, edit machine: Machine, program: Program) -> End? {
+  if machine.position != @event.position { return :departed(:went_past) }
+  replayer.perform(edit machine, program, @event.action) catch reason { return :departed(reason) }
+  if @event.action is :finish(ending, _) { return :finished(ending) }
+  @advance()
   none
 }
 
 // A checkpoint isn't a step, so those that agree are passed on arrival. One that doesn't is left
 // for `step` to report.
-fn Playhead.pass_checkpoints(edit self) {
-  while @machine.position == @next_event.position
-      and @next_event.action is :checkpoint(logged)
-      and logged == @machine.checksums() {
-    @next_event = take_event(edit @later_events)
+fn Upcoming.pass_checkpoints(edit self, machine: Machine) {
+  claim @all == old @all and @index() == past_checkpoints(machine, @all, (old self).index())
+
+  while machine.position == @event.position
+      and @event.action is :checkpoint(logged)
+      and logged == machine.checksums() {
+    invariant @all == old @all
+    invariant past_checkpoints(machine, @all, @index())
+      == past_checkpoints(machine, @all, (old self).index())
+
+    @advance()
   }
 }
 
-fn take_event(edit events: Events) -> Event {
-  events.next() else panic("a parsed log ends with a finish")
+// The rest of this file is only for the proofs.
+
+spec fn Upcoming.index(self) -> Int { @all.size - @later.remaining().size - 1 }
+
+pub spec fn Playhead.events(self) -> [Event] { @upcoming.all }
+
+pub spec fn Playhead.is_same_run(self, other: Playhead) -> Bool {
+  identical(@program, other.program) and @events() == other.events()
 }
 
-// The interrupt that the log has at this moment.
-pub fn Playhead.interrupt(self) -> Line? {
-  :interrupt(line) = @next_event.action else return none
-  if @machine.position == @next_event.position { line } else { none }
-}
+pub spec fn Playhead.is_last(self) -> Bool { moment(@program, @events(), @steps + 1) is none }

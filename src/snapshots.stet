@@ -38,7 +38,7 @@ pub fn Snapshots.before_next(self, playhead: Playhead) -> Int {
 }
 
 fn Snapshots.keep(edit self, take moment: Playhead) {
-  spacing = @spread.first()?.steps else @limits.interval
+  spacing = max(@spread.first()?.steps else 0, @limits.interval)
   if moment.steps - (@spread.last() else @first).steps >= spacing { @spread.push(moment) }
 
   // Dropping every other one doubles the spacing.

@@ -7,7 +7,7 @@ import ./snapshots { Limits, Snapshots }
 import ./stops { Stops }
 
 // The moments from `start` up to `end`, and the stops among them, all counted in steps.
-data Stretch { start: Int = 0, end: Int = 0, found: List<Int> = [] }
+data Stretch { start: Size = 0, end: Size = 0, found: List<Size> = [] }
 
 pub type Timeline {
   pub readonly here: Playhead,
@@ -62,7 +62,7 @@ pub fn Timeline.to_previous_stop(edit self) {
 }
 
 // Searches a stretch that reaches up to `end`.
-fn Timeline.search_before(edit self, end: Int) {
+fn Timeline.search_before(edit self, end: Size) {
   var scout = copy @snapshots.latest(kept => kept.steps < end)
   var stretch = Stretch { start: scout.steps, end }
   while pass_stop(edit scout, edit @snapshots, @stops, end) is some(stop) {
@@ -75,7 +75,7 @@ fn Timeline.search_before(edit self, end: Int) {
 
 // Runs through the first stop from the scout's moment on, and returns that stop's count of steps.
 // With no stop, it runs to `end` or the last moment.
-fn pass_stop(edit scout: Playhead, edit snapshots: Snapshots, stops: Stops, end: Int) -> Int? {
+fn pass_stop(edit scout: Playhead, edit snapshots: Snapshots, stops: Stops, end: Int) -> Size? {
   values = stops.watches.map(watched => watched.thing.value(scout))
   while scout.steps < end {
     scout.skip(stops, min(end - 1, snapshots.before_next(scout)))
