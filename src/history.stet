@@ -1,7 +1,7 @@
 // What a list of events says about a run. The recorder proves that its log leads to its machine,
 // and the replayer that it goes where a log leads. None of this runs.
 import ./event_log { Action, Event }
-import ./machine { Machine, ends_with, leads_to, state_at }
+import ./machine { Machine, ends_with, is_same_or_later, leads_to, state_at, towards }
 import ./program { Address, Code, Program }
 
 // The state that the events lead to, or none if one of them can't happen.
@@ -28,6 +28,37 @@ pub spec fn after_action(here: Machine, program: Program, action: Action) -> Mac
       if here.checksums() == sums and ends_with(here, program.code, ending) { here } else { none }
     }
   }
+}
+
+// The state in which a replay of these events stops.
+pub spec fn final_state(start: Machine, program: Program, events: [Event]) -> Machine {
+  claim is_same_or_later(result, start)
+
+  event = events.first() else return start
+  next = after_trying(start, program, event)
+  if not can_happen(start, program, event) or event.action is :finish(_, _) { return next }
+  final_state(next, program, events[1..])
+}
+
+// The state after the event, or if it can't happen, the state in which that turns out.
+pub spec fn after_trying(start: Machine, program: Program, event: Event) -> Machine {
+  opaque
+
+  claim is_same_or_later(result, start)
+
+  here = towards(event.position, start, program.code)
+  if here.position == event.position {
+    after_action(here, program, event.action) else here
+  } else {
+    here
+  }
+}
+
+pub spec fn can_happen(start: Machine, program: Program, event: Event) -> Bool {
+  opaque
+
+  here = towards(event.position, start, program.code)
+  here.position == event.position and after_action(here, program, event.action) is not none
 }
 
 // Whether these are all the events that a run met on its way to this state.

@@ -112,6 +112,13 @@ pub fn Machine.run_until(edit self, code: Code, goal: Position) -> Exit? {
   claim @printed == old @printed + bytes_written(result)
   claim if result is some(:wants_input(device)) { @wanted_input(code) == device }
   claim if can_branch(self) { leads_to(old self, self, code) }
+  claim if can_branch(self) {
+    identical(towards(goal, self, code), towards(goal, old self, code))
+      and if result is some(:wants_input(_) | :ended(_)) {
+        identical(towards(goal, self, code), self)
+      }
+  }
+
   claim if result is some(:ended(ending)) and can_branch(self) { ends_with(self, code, ending) }
   claim match result {
     some(:wrote(_) | :unmasked) =>
@@ -125,6 +132,10 @@ pub fn Machine.run_until(edit self, code: Code, goal: Position) -> Exit? {
 
     // The steps so far lead here, and the ones that are left lead to the goal if it's on the way.
     invariant if can_branch(self) { leads_to(old self, self, code) }
+    invariant if can_branch(self) {
+      identical(towards(goal, self, code), towards(goal, old self, code))
+    }
+
     invariant if state_at(goal, old self, code) is some(arrived) {
       identical(state_at(goal, self, code), some(arrived))
     }
@@ -324,6 +335,16 @@ pub spec fn state_at(goal: Position, machine: Machine, code: Code) -> Machine? {
   if is_on_its_way { state_at(goal, next, code) } else { none }
 }
 
+// Where the machine's instructions take it: to `goal`, just past it, or to one that can't run.
+pub spec fn towards(goal: Position, machine: Machine, code: Code) -> Machine {
+  decreases max(distance(machine.position, goal), 0)
+  claim is_same_or_later(result, machine)
+
+  next = stepped(machine, code)
+  is_on_its_way = is_later(goal, machine.position) and is_later(next.position, machine.position)
+  if is_on_its_way { towards(goal, next, code) } else { machine }
+}
+
 pub spec fn leads_to(earlier: Machine, later: Machine, code: Code) -> Bool {
   identical(state_at(later.position, earlier, code), some(later))
 }
@@ -340,7 +361,7 @@ pub spec fn bytes_written(exit: Exit?) -> [u8] {
   if exit is some(:wrote(byte)) { [byte] } else { [] }
 }
 
-spec fn is_same_or_later(later: Machine, earlier: Machine) -> Bool {
+pub spec fn is_same_or_later(later: Machine, earlier: Machine) -> Bool {
   identical(later, earlier) or is_later(later.position, earlier.position)
 }
 

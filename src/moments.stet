@@ -1,6 +1,6 @@
 // What the moments of a replay are, for the claims about the debugger. None of this runs.
 import ./event_log { Event }
-import ./history { after_action }
+import ./history { adds_action, adds_steps, after_action, final_state, is_history }
 import ./machine { Machine, is_later, stepped }
 import ./program { Program }
 
@@ -9,11 +9,17 @@ pub spec data State { machine: Machine, followed: Int }
 
 // The state after that many steps, or none if the last moment comes sooner.
 pub spec fn moment(program: Program, events: [Event], steps: Int) -> State? {
+  claim if result is some(state) {
+    not (events.get(state.followed) is some(event) and agrees(event, state.machine))
+  }
+
   if steps <= 0 { return arrival(Machine.new(), events, 0) }
   after_step(try moment(program, events, steps - 1), program, events)
 }
 
 pub spec fn after_step(state: State, program: Program, events: [Event]) -> State? {
+  claim if result is some(next) { is_later(next.machine.position, state.machine.position) }
+
   event = try events.get(state.followed)
   here = state.machine
   if is_later(event.position, here.position) {
@@ -47,4 +53,72 @@ pub spec fn past_checkpoints(machine: Machine, events: [Event], followed: Int) -
 
 pub spec fn agrees(event: Event, machine: Machine) -> Bool {
   event.position == machine.position and event.action == :checkpoint(machine.checksums())
+}
+
+// Whether the log's first events lead to this state, and a replay goes on from it to its usual end.
+spec fn is_on_replay(state: State, program: Program, events: [Event]) -> Bool {
+  0 <= state.followed <= events.size
+    and is_history(events[..state.followed], program, state.machine)
+    and identical(
+      final_state(state.machine, program, events[state.followed..]),
+      final_state(Machine.new(), program, events),
+    )
+}
+
+// The last moment is where a replay stops, and every other comes before it.
+pub proof fn is_last_or_earlier(program: Program, events: [Event], steps: Size) {
+  claim if moment(program, events, steps) is some(state) {
+    last = final_state(Machine.new(), program, events)
+    if moment(program, events, steps + 1) is none {
+      identical(state.machine, last)
+    } else {
+      is_later(last.position, state.machine.position)
+    }
+  }
+
+  is_replayed(program, events, steps)
+  is_replayed(program, events, steps + 1)
+}
+
+proof fn is_replayed(program: Program, events: [Event], steps: Int) {
+  decreases max(steps, 0)
+  claim if moment(program, events, steps) is some(state) { is_on_replay(state, program, events) }
+
+  if steps <= 0 {
+    passes_checkpoints(Machine.new(), program, events, 0)
+  } else if moment(program, events, steps - 1) is some(earlier) {
+    is_replayed(program, events, steps - 1)
+    steps_like_replay(earlier, program, events)
+  }
+}
+
+proof fn steps_like_replay(earlier: State, program: Program, events: [Event]) {
+  require is_on_replay(earlier, program, events)
+  claim if after_step(earlier, program, events) is some(state) {
+    is_on_replay(state, program, events)
+  }
+
+  followed = earlier.followed
+  if events.get(followed) is some(event) and after_step(earlier, program, events) is some(state) {
+    if is_later(event.position, earlier.machine.position) {
+      adds_steps(events[..followed], program, earlier.machine, state.machine)
+      passes_checkpoints(state.machine, program, events, followed)
+    } else {
+      adds_action(events[..followed], program, earlier.machine, event.action)
+      prove events[..followed + 1] == events[..followed] + [event]
+      passes_checkpoints(state.machine, program, events, followed + 1)
+    }
+  }
+}
+
+proof fn passes_checkpoints(machine: Machine, program: Program, events: [Event], followed: Int) {
+  require is_on_replay(State { machine, followed }, program, events)
+  decreases events.size - followed
+  claim is_on_replay(arrival(machine, events, followed), program, events)
+
+  if events.get(followed) is some(event) and agrees(event, machine) {
+    adds_action(events[..followed], program, machine, event.action)
+    prove events[..followed + 1] == events[..followed] + [event]
+    passes_checkpoints(machine, program, events, followed + 1)
+  }
 }

@@ -2,10 +2,10 @@
 must only panic explicitly
 
 import ./event_log { Action, Event, Log }
-import ./history { adds_event, after_event, after_events }
+import ./history { adds_event, after_event, after_events, after_trying, can_happen, final_state }
 import ./machine {
   Checksums, Ending, Machine, Position, can_branch, distance, ends_with, is_later, leads_on,
-  leads_to, state_at,
+  leads_to, state_at, towards,
 }
 import ./program { Device, Line, Program }
 
@@ -89,6 +89,11 @@ pub fn replay<E>(
     }
   }
 
+  // It stops in one exact state, which is the debugger's last moment too.
+  claim if succeeds and can_branch(machine) {
+    identical(machine, final_state(old machine, program, log.listed()))
+  }
+
   // What it says of a departure is true of the log's event, and of the machine where it stopped.
   claim if succeeds and result is :departed(departure) {
     is_true_of(departure.reason, departure.next_event, machine, program)
@@ -112,6 +117,13 @@ pub fn replay<E>(
       identical(
         after_events(old machine, program, log.listed()[..follow.calls.size]),
         some(machine),
+      )
+    }
+
+    invariant if can_branch(machine) {
+      identical(
+        final_state(machine, program, _rest.remaining()),
+        final_state(old machine, program, log.listed()),
       )
     }
 
@@ -189,6 +201,11 @@ fn follow<E>(
     }
   }
 
+  claim if succeeds and can_branch(machine) {
+    identical(machine, after_trying(old machine, program, event))
+      and (result is none) == can_happen(old machine, program, event)
+  }
+
   claim emit.calls.size == machine.printed.size - old machine.printed.size
   claim before emit(byte, _) {
     if after_event(old machine, program, event) is some(next) {
@@ -227,6 +244,13 @@ fn follow<E>(
     decreases max(distance(machine.position, event.position), 0)
     invariant emit.calls.size == machine.printed.size - old machine.printed.size
     invariant if can_branch(machine) { leads_to(old machine, machine, program.code) }
+    invariant if can_branch(machine) {
+      identical(
+        towards(event.position, machine, program.code),
+        towards(event.position, old machine, program.code),
+      )
+    }
+
     invariant if state_at(event.position, old machine, program.code) is some(arrived) {
       identical(state_at(event.position, machine, program.code), some(arrived))
     }

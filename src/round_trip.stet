@@ -1,6 +1,8 @@
 // The main promise, about the real recorder, log and replayer. The command doesn't call this.
 import ./event_log
-import ./machine { Ending, Machine, ends_with }
+import ./machine { Ending, Machine, can_branch, ends_with, is_later }
+import ./moments
+import ./playhead { Playhead }
 import ./program { Program }
 import ./recorder { Recorder, Settings }
 import ./replayer
@@ -41,4 +43,25 @@ pub fn replay_ends(program: Program, log: event_log.Log) -> replayer.Outcome {
 
   var machine = Machine.new()
   replayer.replay(edit machine, program, log, _ => {})
+}
+
+// Compares any moment that the debugger can be at with the place where the real replayer stops.
+pub fn is_within_replay(here: Playhead, log: event_log.Log) -> ProofOnly<Bool> {
+  proved require here.events() == log.listed()
+
+  // It's never past that place. It's the last moment just when it's there, and has the same state.
+  claim succeeds and result
+
+  var machine = Machine.new()
+  _ = replayer.replay(edit machine, here.program, log, _ => {})
+  proof moments.is_last_or_earlier(here.program, here.events(), here.steps)
+  proof_only(
+    if can_branch(machine) {
+      if here.is_last() {
+        identical(here.machine, machine)
+      } else {
+        is_later(machine.position, here.machine.position)
+      }
+    },
+  )
 }
