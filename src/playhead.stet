@@ -63,6 +63,11 @@ pub inline fn Playhead.step(edit self) -> End? {
 // from the first moment, and leaves the log's events to `step`.
 pub fn Playhead.skip(edit self, stops: Stops, end: Int) {
   claim @is_same_run(old self) and old @steps <= @steps <= max(old @steps, end)
+  claim if stops.is_for(@program.code) {
+    every skipped in old @steps..@steps { not stops.is_stop(@program, @events(), skipped) }
+  }
+
+  claim if stops.is_for(@program.code) { not stops.is_changed(old @machine, @machine) }
 
   code = @program.code
   goal = @upcoming.event.position
@@ -75,6 +80,11 @@ pub fn Playhead.skip(edit self, stops: Stops, end: Int) {
         followed: past_checkpoints(@machine, @upcoming.all, @upcoming.index()),
       }),
     )
+    invariant if stops.is_for(code) {
+      every skipped in @steps..steps { not stops.is_stop(@program, @upcoming.all, skipped) }
+    }
+
+    invariant if stops.is_for(code) { not stops.is_changed(old @machine, @machine) }
     invariant @output_size == @machine.printed.size
     invariant @machine.position.branches <= steps
 

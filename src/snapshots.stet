@@ -16,17 +16,28 @@ pub data Limits {
 
 pub type Snapshots {
   pub readonly limits: Limits,
-  first: Playhead,
+  pub readonly first: Playhead,
   spread: List<Playhead> = [],         // evenly, over all of the run that has been seen
   recent: Map<Int, Playhead> = Map(),  // by slot, so that a short move back is quicker still
 }
+  claim @first.steps == 0
+  claim every kept in @spread { kept.is_same_run(@first) }
+  claim every _, kept in @recent { kept.is_same_run(@first) }
 
 pub fn Snapshots.new(take first: Playhead, limits: Limits) -> Snapshots {
+  proved require first.steps == 0
+  claim result.first.is_same_run(first)
+
   Snapshots { limits, first }
 }
 
 // Takes a step, and keeps a copy of the new moment if one is due.
 pub inline fn Snapshots.step(edit self, edit playhead: Playhead) -> End? {
+  proved require playhead.is_same_run(@first)
+  claim identical(@first, old @first) and playhead.is_same_run(@first)
+  claim (result is not none) == (old playhead).is_last()
+  claim playhead.steps == old playhead.steps + Int(result is none)
+
   if playhead.step() is some(end) { return end }
   if (playhead.steps & (@limits.interval - 1)) == 0 { @keep(copy playhead) }
   none
@@ -38,6 +49,9 @@ pub fn Snapshots.before_next(self, playhead: Playhead) -> Int {
 }
 
 fn Snapshots.keep(edit self, take moment: Playhead) {
+  proved require moment.is_same_run(@first)
+  claim identical(@first, old @first)
+
   spacing = max(@spread.first()?.steps else 0, @limits.interval)
   if moment.steps - (@spread.last() else @first).steps >= spacing { @spread.push(moment) }
 
@@ -50,6 +64,8 @@ fn Snapshots.keep(edit self, take moment: Playhead) {
 
 // The latest snapshot that's early enough, or else the first moment.
 pub fn Snapshots.latest(self, is_early_enough: fn(Playhead) -> Bool) -> read Playhead {
+  claim result.is_same_run(@first) and (result.steps == 0 or is_early_enough(result))
+
   var latest: read Playhead = @spread.last_where(is_early_enough) else @first
   for _, kept in @recent {
     if kept.steps > latest.steps and is_early_enough(kept) { latest = kept }

@@ -1,9 +1,10 @@
 // The parts of a moment's state that the debugger can print and watch.
 must only panic explicitly
 
+import ./machine { Machine, stepped }
 import ./memory { WordAddress }
 import ./playhead { Playhead }
-import ./program { Instruction, Register }
+import ./program { Code, Instruction, Register }
 
 pub type Thing = register(Register) | word(WordAddress) | output | interrupts
 
@@ -17,16 +18,18 @@ table Interrupts | description: Str {
 }
 
 pub inline fn Thing.value(self, moment: Playhead) -> Int {
+  claim result == @value_in(moment.machine)
+
   match self {
     :register(register) => moment.machine.registers[register]
     :word(address) => moment.machine.memory.words[address]
     :output => moment.output_size
-    :interrupts => Int(interrupts_at(moment))
+    :interrupts => Int(interrupts_in(moment.machine))
   }
 }
 
 pub fn Thing.value_text(self, moment: Playhead) -> Text {
-  if self is :interrupts { interrupts_at(moment).description } else { "{@value(moment)}" }
+  if self is :interrupts { interrupts_in(moment.machine).description } else { "{@value(moment)}" }
 }
 
 // This leaves out `store`, since which word that changes is only known as it runs.
@@ -43,7 +46,31 @@ pub fn Thing.may_be_changed_by(self, instruction: Instruction) -> Bool {
   }
 }
 
-fn interrupts_at(moment: Playhead) -> Interrupts {
-  if moment.machine.interrupted_at is not none { return :in_handler }
-  if moment.machine.is_enabled { :enabled } else { :masked }
+fn interrupts_in(machine: Machine) -> Interrupts {
+  if machine.interrupted_at is not none { return :in_handler }
+  if machine.is_enabled { :enabled } else { :masked }
+}
+
+// The rest of this file is only for the proofs.
+
+pub spec fn Thing.value_in(self, machine: Machine) -> Int {
+  match self {
+    :register(register) => machine.registers[register]
+    :word(address) => machine.memory.words[address]
+    :output => machine.printed.size
+    :interrupts => Int(interrupts_in(machine))
+  }
+}
+
+pub proof fn is_unchanged(thing: Thing, machine: Machine, code: Code) {
+  require machine.position.address < code.size
+  claim {
+    instruction = code[machine.position.address]
+    is_stored = instruction.op == :store
+      and thing is :word(address)
+      and address == machine.registers[instruction.base] +% instruction.constant
+    if not thing.may_be_changed_by(instruction) and not is_stored {
+      thing.value_in(stepped(machine, code)) == thing.value_in(machine)
+    }
+  }
 }
