@@ -142,7 +142,6 @@ fn Upcoming.pass_checkpoints(edit self, machine: Machine) {
   while machine.position == @event.position
       and @event.action is :checkpoint(logged)
       and logged == machine.checksums() {
-    invariant @all == old @all
     invariant past_checkpoints(machine, @all, @index())
       == past_checkpoints(machine, @all, (old self).index())
 

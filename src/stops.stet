@@ -40,14 +40,6 @@ pub fn Stops.with_watch(self, take named: Named, code: Code) -> Stops {
   if @watches.any(watched => watched.thing == named.thing) { return stops }
   if named.thing is :word(address) { stops.watched_words[address] = true }
   for address, instruction in code {
-    invariant every other: Address {
-      if @suspect_addresses[other] { stops.suspect_addresses[other] }
-    }
-
-    invariant every done in 0..address {
-      if named.thing.may_be_changed_by(code[done]) { stops.suspect_addresses[done] }
-    }
-
     if named.thing.may_be_changed_by(instruction) { stops.suspect_addresses[address] = true }
   }
 

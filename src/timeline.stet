@@ -121,7 +121,6 @@ fn Timeline.search_before(edit self, end: Size) {
   var scout = copy @snapshots.latest(kept => kept.steps < end)
   var stretch = Stretch { start: scout.steps, end }
   while pass_stop(edit scout, edit @snapshots, @stops, end) is some(stop) {
-    invariant scout.is_same_run(@here) and identical(@snapshots.first, old @snapshots.first)
     invariant stretch.end == end and stretch.start < end and stretch.start <= scout.steps <= end
     invariant Stretch { ..stretch, end: scout.steps }.is_true_of(@stops, @snapshots.first)
 
@@ -152,7 +151,6 @@ fn pass_stop(edit scout: Playhead, edit snapshots: Snapshots, stops: Stops, end:
 
   values = stops.watches.map(watched => watched.thing.value(scout))
   while scout.steps < end {
-    invariant scout.is_same_run(old scout) and identical(snapshots.first, old snapshots.first)
     invariant old scout.steps <= scout.steps <= max(old scout.steps, end)
     invariant not stops.is_changed(old scout.machine, scout.machine)
     invariant every passed in old scout.steps..scout.steps {
