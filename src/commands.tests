@@ -64,3 +64,9 @@ test "goto takes any branch and address" {
   expect parse("goto {operands}", assembled(source))
     == :goto(Position { branches, address: u16(address) })
 }
+
+test "a damaged command is read or refused" (position: u8, byte: u8) {
+  var bytes = copy each("print [' '] [total] r1", "goto 1 2", "break spin", "reverse 10").bytes
+  bytes[Int(position) % bytes.size] = byte
+  expect not parsed(bytes.utf8_lossy()).is_empty()
+}

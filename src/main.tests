@@ -606,3 +606,25 @@ test "watches see calls and output, but not a store of the same value" with scen
     }
   })
 }
+
+test "README.md's way back to the logger's bug" with scenarios {
+  with_tool(() => {
+    _ = run_command(record_failure)
+    changes = run_command("debug logger.asm log", input: "continue\nwatch [waiting]\nreverse 999\n")
+    expect changes.stdout.count("2 -> 0") == 1
+
+    input = "watch [waiting]\ngoto 3782 15\nwatch interrupts\nreverse 3\nprint r1\n"
+    expect run_command("debug logger.asm log", input: input).stdout == """
+      branch 3782, address 15 (line 28): store r1, [waiting]
+        [waiting]: 2 -> 0
+      branch 3781, address 53 (line 52): resume
+        interrupts: in a handler -> enabled
+      branch 3781, address 49 (line 48): store r10, [waiting]
+        [waiting]: 1 -> 2
+      branch 3780, address 14 (line 27): timer interrupt
+        interrupts: enabled -> in a handler
+      r1 = 1
+
+      """
+  })
+}
