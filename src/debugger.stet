@@ -1,7 +1,7 @@
 // Carries out the debugger's commands, and words their answers.
 must only panic explicitly
 
-import ./commands { Command, Move }
+import ./commands { Command }
 import ./event_log { Log }
 import ./messages
 import ./playhead { Playhead }

@@ -2,11 +2,10 @@
 must only panic explicitly
 
 import ./event_log { Event, Events, Log }
-import ./history { after_action }
-import ./machine { Ending, Machine, can_branch, ends_with }
+import ./machine { Ending, Machine }
 import ./moments { State, agrees, moment, past_checkpoints }
 import ./program { Line, Program }
-import ./replayer { Reason, is_true_of }
+import ./replayer { Reason }
 import ./stops { Stops }
 
 // Why the last moment has no step.

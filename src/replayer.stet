@@ -139,7 +139,7 @@ pub fn replay<E>(
   panic("a parsed log ends with a finish")
 }
 
-pub spec fn is_true_of(reason: Reason, event: Event, machine: Machine, program: Program) -> Bool {
+spec fn is_true_of(reason: Reason, event: Event, machine: Machine, program: Program) -> Bool {
   is_there = machine.position == event.position
   is_short = is_later(event.position, machine.position)
   wanted = machine.wanted_input(program.code)
