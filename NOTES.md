@@ -1,16 +1,13 @@
 # Notes
 
 ## Open questions
-- **Does the time allowed for crossing a run include answering stops on the way?** The ticket gives
-  `debug` five times `replay`'s time, but `watch r1` stops the sieve every few instructions, and
-  those answers can't even be printed that fast. So the limit is taken to be for the search, and each
-  answer adds a little.
+None.
 
 ## Rules that must always hold
 1. Replaying with the same program gives me every output byte, the same final memory and the same
    ending.
 2. An interrupt is replayed on the same instruction, and on the same pass of a loop. So no moment
-   ever comes twice in a run.
+   ever comes twice in a run, even inside a `copy`.
 3. Replay needs no devices and never makes up an input. If my program asks for one that the log
    doesn't hold, replay stops and tells me why.
 4. If my changed program's registers, memory or output differ at a checksum, replay stops there, and
@@ -21,6 +18,8 @@
    has there.
 8. `continue` and `reverse` find the same stops, and skip none.
 9. `debug` never gets past the place where `replay` stops.
+10. A `copy` that isn't interrupted leaves memory as a loop of `load` and `store` would.
+11. An interrupt that's allowed never waits for more than one word of a `copy`.
 
 ## Other rules
 - The seed isn't in the log. A seed gives the same run whatever `--checksum-every` is, so a failure
@@ -29,7 +28,10 @@
   and come at random, about half as often. A byte that isn't read is replaced by the next.
 - An interrupt that's raised again while it waits arrives once. The timer goes first if both wait.
   A line with no handler never interrupts.
-- An instruction that fails changes nothing, and the run ends at its moment.
+- An instruction that fails changes nothing, and the run ends at its moment. In a `copy`, that's the
+  word that fails, and the earlier ones stay copied.
+- Each word of a `copy` but the last counts as a taken branch, back to the same instruction. So each
+  word has its own moment, and a checksum can come between two words.
 - SIGINT, SIGTERM and SIGHUP finish the log, and then end the command by that signal. The output's
   reader is waited for up to 3 seconds, and then what it hasn't taken is reported as lost. Once the
   log is saved, the messages and `--memory` get 5 seconds. A replay gives back all that was lost.
@@ -62,7 +64,9 @@
   has no instruction.
 - A word's address can't use a register, as `[r2]` does. A command can't have a comment.
 - The last moment has no step, so no change is listed there, and no interrupt lands.
+- A break on a `copy` stops at each of its words.
 - `disable` and `enable` in a handler don't change `interrupts` until it resumes.
 - On a billion instructions of the sieve with a few stops set, crossing the run takes at most five
-  times as long as `replay`, and a `back` at most a tenth of a second. However long a run is, memory
-  stays within 100 MB of `replay`'s, so in a far longer one a `back` can take longer.
+  times as long as `replay`, and a `back` at most a tenth of a second. That limit is for the search,
+  and not for answering the stops on the way. However long a run is, memory stays within 100 MB of
+  `replay`'s, so in a far longer one a `back` can take longer.
