@@ -102,6 +102,10 @@ fn Assembler.read_instruction(edit self, word: Str, edit scanner: scan.Scanner) 
     statement.read_operand(operand, edit scanner)
   }
 
+  if op == :copy and not statement.instruction.has_different_registers() {
+    fail expected("three different registers")
+  }
+
   @add(statement)
 }
 
@@ -115,12 +119,10 @@ fn Assembler.add(edit self, take statement: Statement) fails Mistake {
 
 fn Statement.read_operand(edit self, operand: Operand, edit scanner: scan.Scanner) fails Mistake {
   match operand {
-    :destination | :source => {
-      @instruction.register = read_register(edit scanner) else fail expected("a register")
-      if operand == :destination and @instruction.register == program.zero_register {
-        fail Mistake { message: "r0 is always 0, and can't be written" }
-      }
-    }
+    :destination => @instruction.register = read_writable_register(edit scanner)
+    :source => @instruction.register = read_register(edit scanner) else fail expected("a register")
+    :pointer => @instruction.base = read_writable_register(edit scanner)
+    :counter => @instruction.counter = read_writable_register(edit scanner)
     :value => match read_register(edit scanner) {
       some(base) => @instruction.base = base
       none => @constant = read_term(edit scanner)
@@ -138,6 +140,15 @@ fn Statement.read_operand(edit self, operand: Operand, edit scanner: scan.Scanne
     }
     :label => @target = read_term(edit scanner)
   }
+}
+
+fn read_writable_register(edit scanner: scan.Scanner) -> Register fails Mistake {
+  register = read_register(edit scanner) else fail expected("a register")
+  if register == program.zero_register {
+    fail Mistake { message: "r0 is always 0, and can't be written" }
+  }
+
+  register
 }
 
 // Consumes nothing unless a register comes next.

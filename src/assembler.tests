@@ -12,6 +12,7 @@ const every_form = """
          beq r5, ';', done
   done:
          jump start
+  copy:  copy r1, sp, r3
   """
 
 test "each form of operand" {
@@ -25,9 +26,10 @@ test "each form of operand" {
     Instruction { op: :input, register: 5, device: :noise },
     Instruction { op: :beq, register: 5, constant: ';', target: 7 },
     Instruction { op: :jump },
+    Instruction { op: :copy, register: 1, base: 15, counter: 3 },
   ]
   expect assembled.handler(:timer) is none and assembled.handler(:serial) == 7
-  expect assembled.line_numbers == [4, 5, 6, 7, 8, 10, 11, 13]
+  expect assembled.line_numbers == [4, 5, 6, 7, 8, 10, 11, 13, 14]
 }
 
 test "a string is one instruction for each byte" {
@@ -64,6 +66,15 @@ test mistake_in {
   ".org 0"                            => "1: expected .define or .on"
   ".on mouse, 0"                      => "1: expected timer or serial"
   ".on timer, 0\n.on timer, 0"        => "2: timer already has a handler"
+  ".define copy, 1\nmov r1, copy"     => "none"
+  "copy r1, r2"                       => "1: expected ','"
+  "copy r1, r2, 3"                    => "1: expected a register"
+  "copy r1, [r2], r3"                 => "1: expected a register"
+  "copy r1, r2 + 1, r3"               => "1: expected ','"
+  "copy r1, r2, r3, r4"               => "1: expected the line to end"
+  "copy r1, r1, r3"                   => "1: expected three different registers"
+  "copy r1, r2, r2"                   => "1: expected three different registers"
+  "nop\ncopy sp, r2, r15"             => "2: expected three different registers"
 }
 
 test "the longest program, and one that's too long" {
@@ -91,17 +102,30 @@ test "a fingerprint covers every part of an instruction, and where each handler 
   sources = [
     "mov r1, 0", "add r1, 0", "mov r2, 0", "mov r1, r2", "mov r1, 0x80000000", "input r1, sensor",
     "input r1, noise", "jump 0", "jump 1", "nop", ".on timer, 0\nnop", ".on timer, 1\nnop",
-    ".on serial, 0\nnop",
+    ".on serial, 0\nnop", "copy r1, r2, r3", "copy r4, r2, r3", "copy r1, r4, r3",
+    "copy r1, r2, r4",
   ]
   fingerprints = sources.map(source => assemble("{source}\nhalt").fingerprint())
   expect Set.of(fingerprints).size == sources.size
+}
+
+// Saved logs hold this number. It came from a build that didn't have `copy`.
+test "a program without copy keeps its fingerprint" {
+  source = """
+    nop / mov r1, 2 / add r1, r2 / sub r1, 2 / mul r1, 2 / div r1, 2 / rem r1, 2 / bit_and r1, 2
+    bit_or r1, 2 / bit_xor r1, 2 / shl r1, 2 / shr r1, 2 / load r1, [2] / store r1, [2] / push 1
+    pop r1 / jump 0 / beq r1, 2, 3 / bne r1, 2, 3 / blt r1, 2, 3 / bge r1, 2, 3 / call 0 / ret
+    input r1, noise / output 1 / enable / disable / resume / halt / trap
+    """
+  expect assemble(source.replace(" / ", "\n")).fingerprint() == 0x1899_70d1
 }
 
 // The machine relies on this: a constant operand is r0 plus that constant.
 test "r0 can be read, and no instruction can write it" {
   with_a_value =
     "mov add sub mul div rem bit_and bit_or bit_xor shl shr".words().map(op => "{op} r0, 1")
-  for source in with_a_value + ["load r0, [1]", "pop r0", "input r0, noise"] {
+  copies: List<Text> = ["copy r0, r2, r3", "copy r1, r0, r3", "copy r1, r2, r0"]
+  for source in with_a_value + copies + ["load r0, [1]", "pop r0", "input r0, noise"] {
     expect mistake_in(source) == "1: r0 is always 0, and can't be written"
   }
 

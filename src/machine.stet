@@ -147,7 +147,7 @@ pub fn Machine.run_until(edit self, code: Code, goal: Position) -> Exit? {
   none
 }
 
-// Runs one instruction.
+// Runs one instruction, or one word of a `copy`.
 pub inline fn Machine.step(edit self, code: Code) -> Exit? {
   // Either the instruction runs and the position moves on, or nothing changes.
   claim if result is some(:wants_input(_) | :ended(_)) {
@@ -234,6 +234,20 @@ pub inline fn Machine.step(edit self, code: Code) -> Exit? {
     }
     :halt => return :ended(:halted)
     :trap => return :ended(:trapped)
+    :copy => {
+      count = @registers[instruction.counter]
+      if count > 0 {
+        to = WordAddress.of(left) else return :ended(:outside_memory)
+        from = WordAddress.of(@registers[instruction.base]) else return :ended(:outside_memory)
+        @memory.store(to, @memory.words[from])
+        @registers[register] = u32(to + 1)
+        @registers[instruction.base] = u32(from + 1)
+        @registers[instruction.counter] = count - 1
+
+        // Branching back gives the next word a Position of its own, where an interrupt can land.
+        if count > 1 { return @branch(@position.address) }
+      }
+    }
   }
 
   @position.address += 1

@@ -54,6 +54,29 @@ test ending_of {
   "input r1, sensor"                    => "waiting"
 }
 
+// Copies among the words 1 to 5, at the start of memory, and a 9 at its end.
+fn after_copy(to: Int, from: Int, count: Int) -> Text {
+  fill = List.filled_by(5, at => "mov r4, {at + 1} / store r4, [{at}]").join(" / ")
+  (machine, exit) = run(
+    "{fill} / push 9 / mov r1, {to} / mov r2, {from} / mov r3, {count} / copy r1, r2, r3 / halt"
+  )
+  words = [0, 1, 2, 3, 4, 16_383].map(at => "{machine.memory.words[at]}").join("")
+  "{words} {machine.registers[1..4]} {exit} at branch {machine.position.branches}"
+}
+
+test after_copy {
+  3, 0, 1       => "123159 [4, 1, 0] ended(halted) at branch 0"
+  2, 0, 3       => "121219 [5, 3, 0] ended(halted) at branch 2"
+  0, 2, 3       => "345459 [3, 5, 0] ended(halted) at branch 2"
+  1, 1, 2       => "123459 [3, 3, 0] ended(halted) at branch 1"
+  99_999, -1, 0 => "123459 [99999, 4294967295, 0] ended(halted) at branch 0"
+  16_382, 0, 2  => "123452 [16384, 2, 0] ended(halted) at branch 1"
+  16_382, 0, 3  => "123452 [16384, 2, 1] ended(outside_memory) at branch 2"
+  0, 16_382, -1 => "093459 [2, 16384, 4294967293] ended(outside_memory) at branch 2"
+  -1, 0, 2      => "123459 [4294967295, 0, 2] ended(outside_memory) at branch 0"
+  0, -1, 2      => "123459 [0, 4294967295, 2] ended(outside_memory) at branch 0"
+}
+
 test "a handler resumes at the interrupted instruction, and both transfers count as branches" {
   code = assembler.assemble("enable\ninput r1, serial\nresume").code
   var machine = Machine.new()

@@ -94,6 +94,16 @@ fn PlainMachine.execute(edit self, code: [Instruction], input: Int?) fails Endin
     :resume => target = @resume_at.take() else fail :not_in_handler
     :halt => fail :halted
     :trap => fail :trapped
+    :copy => {
+      (to, from, count) = (left, @registers[instruction.base], @registers[instruction.counter])
+      if count != 0 {
+        @store(to, @load(from))
+        @registers[instruction.register] = to + 1
+        @registers[instruction.base] = from + 1
+        @registers[instruction.counter] = count - 1
+        if count - 1 != 0 { target = @address }
+      }
+    }
   }
 
   if answer is some(value) { @registers[instruction.register] = value.floor_mod(modulus) }

@@ -19,8 +19,10 @@ pub type Device = sensor | serial | noise
 pub type Line = timer | serial
 
 // The kinds of operand. An instruction writes its `destination`, and only reads its `source`.
-pub type Operand = destination | source | value | memory | device | label
+// A `pointer` and a `counter` are two more registers that it writes.
+pub type Operand = destination | source | pointer | counter | value | memory | device | label
 
+// A new one goes at the end, since the fingerprints in saved logs depend on this order.
 pub table Op | operands: List<Operand> {
   nop        | []
   mov        | [:destination, :value]
@@ -52,17 +54,24 @@ pub table Op | operands: List<Operand> {
   resume     | []
   halt       | []
   trap       | []
+  copy       | [:destination, :pointer, :counter]
 }
 
 // A `value` or `memory` operand is the register `base` plus `constant`, so that running an
-// instruction never has to ask which form was written.
+// instruction never has to ask which form was written. A `pointer` is `base` alone.
 pub data Instruction {
   op: Op,
   register: Register = 0,
   base: Register = 0,
+  counter: Register = 0,
   device: Device = :sensor,
   constant: u32 = 0,
   target: Address = 0,
+}
+
+// The assembler requires this of a `copy`.
+pub fn Instruction.has_different_registers(self) -> Bool {
+  @register != @base and @register != @counter and @base != @counter
 }
 
 pub type Code = List<Instruction> where it.size <= max_instructions
@@ -87,6 +96,9 @@ pub fn Program.fingerprint(self) -> u32 {
     bytes.extend([u8(Int(each.op)), each.register, each.base, u8(Int(each.device))])
     bytes.put_le32(each.constant)
     bytes.put_le16(each.target)
+
+    // Other instructions leave this out, so that logs from before `copy` still match.
+    if each.op == :copy { bytes.push(each.counter) }
   }
 
   crc.crc32(0, bytes)
