@@ -4,6 +4,7 @@ must only panic explicitly
 
 import crc
 import fnv
+import hint
 import ./memory { Memory, WordAddress }
 import ./program { Address, Code, Device, Instruction }
 
@@ -234,22 +235,31 @@ pub inline fn Machine.step(edit self, code: Code) -> Exit? {
     }
     :halt => return :ended(:halted)
     :trap => return :ended(:trapped)
-    :copy => {
-      count = @registers[instruction.counter]
-      if count > 0 {
-        to = WordAddress.of(left) else return :ended(:outside_memory)
-        from = WordAddress.of(@registers[instruction.base]) else return :ended(:outside_memory)
-        @memory.store(to, @memory.words[from])
-        @registers[register] = u32(to + 1)
-        @registers[instruction.base] = u32(from + 1)
-        @registers[instruction.counter] = count - 1
-
-        // Branching back gives the next word a Position of its own, where an interrupt can land.
-        if count > 1 { return @branch(@position.address) }
-      }
-    }
+    :copy => return @copy_word(code)
   }
 
+  @position.address += 1
+  none
+}
+
+// One step of a `copy`. Inlining this, or passing it the instruction, slows the other instructions.
+fn Machine.copy_word(edit self, code: Code) -> Exit? {
+  require @position.address < code.size
+
+  hint.no_inline()
+  instruction = code[@position.address]
+  count = @registers[instruction.counter]
+  if count > 0 {
+    to = WordAddress.of(@registers[instruction.register]) else return :ended(:outside_memory)
+    from = WordAddress.of(@registers[instruction.base]) else return :ended(:outside_memory)
+    @memory.store(to, @memory.words[from])
+    @registers[instruction.register] = u32(to + 1)
+    @registers[instruction.base] = u32(from + 1)
+    @registers[instruction.counter] = count - 1
+  }
+
+  // Branching back gives the next word a Position of its own, where an interrupt can land.
+  if count > 1 { return @branch(@position.address) }
   @position.address += 1
   none
 }
