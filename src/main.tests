@@ -706,3 +706,46 @@ test "a copy's registers are checked before anything runs" with scenarios {
       == refused("p.asm:3: r0 is always 0, and can't be written")
   })
 }
+
+const interrupted_copy = """
+  .on timer, tick
+  mov r1, 101 / mov r2, 100 / mov r3, 5 / store sp, [100] / enable
+  copy r1, r2, r3
+  halt
+  tick: disable / resume
+  """
+
+test "debug takes a step for each word of a copy, and stops at each, both ways" with scenarios {
+  with_tool(() => {
+    expect record_source(interrupted_copy, "--timer-period 7").exit_code == 0
+    input = "watch r3\ngoto 0 5\nstep 99\nclear\nwatch [104]\nreverse\nclear\nwatch r2\n"
+      + "reverse\nclear\nbreak 7\nreverse 2\ncontinue\nprint r1 r2 r3\n"
+    expect run_command("debug p.asm p.log", input: input).stdout == """
+      branch 0, address 5 (line 7): copy r1, r2, r3
+        r3: 5 -> 4
+      branch 1, address 5 (line 7): copy r1, r2, r3
+        r3: 4 -> 3
+      branch 2, address 5 (line 7): copy r1, r2, r3
+        r3: 3 -> 2
+      branch 3, address 5 (line 7): timer interrupt
+      branch 4, address 7 (line 9): tick: disable
+      branch 4, address 8 (line 10): resume
+      branch 5, address 5 (line 7): copy r1, r2, r3
+        r3: 2 -> 1
+      branch 6, address 5 (line 7): copy r1, r2, r3
+        r3: 1 -> 0
+      branch 6, address 6 (line 8): the program halted
+      branch 5, address 5 (line 7): copy r1, r2, r3
+        [104]: 0 -> 16384
+      branch 2, address 5 (line 7): copy r1, r2, r3
+        r2: 102 -> 103
+      branch 1, address 5 (line 7): copy r1, r2, r3
+      branch 0, address 5 (line 7): copy r1, r2, r3
+      branch 1, address 5 (line 7): copy r1, r2, r3
+      r1 = 102
+      r2 = 101
+      r3 = 4
+
+      """
+  })
+}

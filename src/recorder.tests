@@ -100,3 +100,57 @@ test "different seeds give different runs" {
   program = assembled(echo)
   expect recorded(program).output != recorded(program, Settings { ..busy, seed: 2 }).output
 }
+
+// The copy starts after four cycles.
+const long_copy = """
+  .on timer, tick
+  mov r1, 8000 / mov r2, 0 / mov r3, 8000 / enable / copy r1, r2, r3 / halt
+  tick: resume
+  """
+
+// The cycles at which the devices raise a line, in a run of that many.
+fn times_raised(line: Line, settings: Settings, cycles: Int) -> List<Int> {
+  var devices = Devices.new(settings.seed, settings.timer_period), times = List<Int>()
+  while devices.now < cycles - 1 {
+    devices.pass_time(1)
+    if devices.acknowledge(line) { times.push(devices.now) }
+  }
+
+  times
+}
+
+test "an interrupt lands in a copy as soon as it's raised" (seed: Int, period: u8) {
+  line = each(Line.all)
+  program = assembled(long_copy.replace("timer", line.name))
+  settings = Settings { ..busy, seed, timer_period: Int(period) + 8 }
+  landed = events_in(recorded(program, settings, [1000]).log)
+    .filter(event => event.action is :interrupt(_))
+
+  // One that's raised before the `enable` has run waits for it.
+  var expected = times_raised(line, settings, 1000).map(time => max(time, 4))
+  expected.dedup()
+
+  // A word takes a cycle and a branch, and an interrupt takes a cycle and two branches.
+  expect landed.size == expected.size
+  for earlier, event in landed {
+    expect event.position.address == 4
+    expect 4 + event.position.branches - earlier == expected[earlier]
+  }
+}
+
+test "a masked interrupt waits for the whole of a copy" {
+  program = assembled(long_copy.replace("enable / copy r1, r2, r3", "copy r1, r2, r3 / enable"))
+  expect interrupts_in(recorded(program, busy, [9000]).log)[0] == "timer at branch 7999, address 5"
+}
+
+test "after a handler, a copy carries on from its registers" {
+  (handler, expected) = each(
+    ("nop", [8100, 100, 0]),
+    ("mov r1, 7 / mov r2, 3 / mov r3, 2 / disable", [9, 5, 0]),
+    ("mov r1, -1 / mov r2, -1 / mov r3, 0 / disable", [0xffff_ffff, 0xffff_ffff, 0]),
+  )
+  source = long_copy.replace("r3, 8000", "r3, 100").replace("tick: ", "tick: {handler} / ")
+  recording = recorded(assembled(source))
+  expect recording.ending == :halted and not interrupts_in(recording.log).is_empty()
+  expect recording.machine.registers[1..4].map(value => Int(value)) == expected
+}

@@ -137,6 +137,32 @@ test "the random firmware is interrupted often, and ends in many ways" {
   expect interrupts > 200 * 20 and endings.size >= 5
 }
 
+test "the random firmware is often interrupted at a copy" {
+  var interrupts = 0
+  for seed in 0..200 {
+    program = random_program(seed)
+    interrupts += events_in(recorded(program, Settings { ..busy, seed }, [600]).log)
+      .count(event => {
+        event.action is :interrupt(_) and program.code[event.position.address].op == :copy
+      })
+  }
+
+  expect interrupts > 200
+}
+
+// The handler prints how far the copy has got, and changes a word that it may not have reached.
+const interrupted_copy = """
+  .on timer, tick
+  enable
+  again: mov r1, 3 / mov r2, 0 / mov r3, 40 / copy r1, r2, r3 / jump again
+  tick: output r3 / add r4, 1 / store r4, [20] / resume
+  """
+
+test "an interrupt inside a copy is replayed at the same word" (seed: Int, interval: u8) {
+  settings = Settings { ..busy, seed, branches_per_checkpoint: Int(interval) + 1 }
+  check_all_agree(assembled(interrupted_copy), settings, 600)
+}
+
 test "any program at all replays exactly" (program: Program, settings: Settings, cycles: u8) {
   check_all_agree(program, settings, cycles)
 }

@@ -27,3 +27,23 @@ replays_exactly "$sieve" --max-cycles 5000000 --checksum-every 1 --timer-period 
   printf 'jump top\ntick: output r1\nresume\n'
 } > longest.asm
 replays_exactly longest.asm --max-cycles 10000000
+
+# Interrupts land all through the longest copies. The second spreads word 0 over all of memory.
+cat > copies.asm <<'END'
+.on timer, tick
+        enable
+again:  mov r1, 0
+        mov r2, 0
+        mov r3, 16384
+        copy r1, r2, r3
+        mov r1, 1
+        mov r2, 0
+        mov r3, 16383
+        copy r1, r2, r3
+        jump again
+tick:   add r4, 1
+        store r4, [0]
+        output r3
+        resume
+END
+replays_exactly copies.asm --max-cycles 200000000
