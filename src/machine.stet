@@ -340,7 +340,7 @@ pub fn stepped(machine: Machine, code: Code) -> Machine {
   next
 }
 
-spec fn after_steps(machine: Machine, code: Code, count: Int) -> Machine {
+pub spec fn after_steps(machine: Machine, code: Code, count: Int) -> Machine {
   if count <= 0 { machine } else { stepped(after_steps(machine, code, count - 1), code) }
 }
 

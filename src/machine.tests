@@ -77,6 +77,24 @@ test after_copy {
   0, -1, 2      => "123459 [0, 4294967295, 2] ended(outside_memory) at branch 0"
 }
 
+// The addresses are near one end of memory or the other, so that buffers overlap and run off it.
+test "a copy ends as a loop of load and store does" (to: u8, from: u8, count: u8) {
+  (to_start, from_start) = each((0, 0), (0, 16_200), (16_200, 0), (16_200, 16_200))
+  setup = """
+    fill: add r4, 1 / store r4, [r4] / push r4 / blt r4, 500, fill
+    mov r1, {to_start + to} / mov r2, {from_start + from} / mov r3, {count}
+    """
+  by_hand = """
+    again: beq r3, 0, done / load r4, [r2] / store r4, [r1]
+    add r1, 1 / add r2, 1 / sub r3, 1 / jump again
+    """
+  (copied, exit) = run("{setup} / copy r1, r2, r3 / halt")
+  (looped, loop_exit) = run("{setup} / {by_hand} / done: halt")
+  expect exit == loop_exit and copied.registers[1..4] == looped.registers[1..4]
+  expect copied.memory.words[..] == looped.memory.words[..]
+  expect copied.checksums().memory == looped.checksums().memory
+}
+
 test "a handler resumes at the interrupted instruction, and both transfers count as branches" {
   code = assembler.assemble("enable\ninput r1, serial\nresume").code
   var machine = Machine.new()
