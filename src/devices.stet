@@ -40,6 +40,10 @@ pub fn Devices.quiet_cycles(self) -> Size { min(@next_due[0], @next_due[1]) - @n
 // Time can't skip over what a device does, so a seed gives the same run however it's sliced.
 pub fn Devices.pass_time(edit self, cycles: Size) {
   require cycles <= @quiet_cycles()
+  claim @now == old @now + cycles
+  claim every line: Line {
+    @is_waiting(line) == (old self).is_waiting_after(line, cycles)
+  }
 
   @now += cycles
   for line in Line.all {
@@ -55,6 +59,11 @@ pub fn Devices.pass_time(edit self, cycles: Size) {
 
 // Lowers the line, and returns whether it was raised. However long it waited, that's one interrupt.
 pub fn Devices.acknowledge(edit self, line: Line) -> Bool {
+  claim result == (old self).is_waiting(line)
+  claim every other: Line {
+    @is_waiting(other) == (other != line and (old self).is_waiting(other))
+  }
+
   replace(edit @is_raised[Int(line)], false)
 }
 
@@ -68,4 +77,13 @@ pub fn Devices.read(edit self, device: Device) -> u32 {
     :serial => replace(edit @received_byte, 0)
     :noise => u32.wrap(@rng.next())
   }
+}
+
+// The rest of this file is only for the proofs.
+
+pub spec fn Devices.is_waiting(self, line: Line) -> Bool { @is_raised[Int(line)] }
+
+// Whether the line will be raised once that many cycles have passed, if it isn't acknowledged.
+pub spec fn Devices.is_waiting_after(self, line: Line, cycles: Int) -> Bool {
+  @is_waiting(line) or @next_due[Int(line)] <= @now + cycles
 }

@@ -90,6 +90,13 @@ pub fn Machine.run_for(edit self, code: Code, edit cycles: Size, branch_limit: I
   claim if result is some(:wants_input(device)) { @wanted_input(code) == device }
   claim if result is some(:ended(ending)) { ends_with(self, code, ending) }
 
+  // It returns as soon as interrupts become allowed.
+  claim if not (old self).accepts_interrupts() {
+    every taken in 0..old cycles - cycles {
+      not after_steps(old self, code, taken).accepts_interrupts()
+    }
+  }
+
   while cycles > 0 and @position.branches < branch_limit {
     cycles -= 1
     if @step(code) is some(exit) { return exit }

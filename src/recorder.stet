@@ -2,7 +2,7 @@
 import ./devices { Devices, Period }
 import ./event_log { Action, Event, is_finished, last_position }
 import ./history { adds_action, adds_steps, after_events, is_history }
-import ./machine { Ending, Machine, ends_with, is_later }
+import ./machine { Ending, Exit, Machine, after_steps, ends_with, is_later }
 import ./program { Device, Line, Program }
 
 pub type Interval = Int where it >= 1
@@ -42,21 +42,14 @@ pub fn Recorder.run(edit self, cycles: Size, edit output: List<u8>) -> Ending? {
   claim old @machine.printed + output[old output.size..] == @machine.printed
   claim (old output).is_prefix_of(output)
   claim if result is some(ending) { ends_with(@machine, @program.code, ending) }
+  claim never uses Machine.step except [Recorder.run_undisturbed]
 
   var cycles_left = cycles
   while cycles_left > 0 {
     @log_checkpoint_if_due()
     if @deliver_interrupt() { continue }
 
-    allowed = min(cycles_left, @devices.quiet_cycles())
-    var unused: Size = allowed
-    spec earlier = @machine
-    exit = @machine.run_for(@program.code, edit unused, @next_checkpoint)
-    proof adds_steps(@log.events, @program, earlier, @machine)
-    @devices.pass_time(allowed - unused)
-    cycles_left -= allowed - unused
-
-    match exit {
+    match @run_undisturbed(edit cycles_left) {
       some(:wants_input(device)) => @deliver_input(device)
       some(:wrote(byte)) => output.push(byte)
       some(:ended(ending)) => return ending
@@ -94,10 +87,48 @@ fn Recorder.log_checkpoint_if_due(edit self) {
     else panic("2^62 branches would take a century")
 }
 
+// Runs until the machine or a device needs attention, or `cycles` have been used up.
+fn Recorder.run_undisturbed(edit self, edit cycles: Size) -> Exit? {
+  proved require not @has_allowed_interrupt()
+  claim @machine.printed == old @machine.printed + machine.bytes_written(result)
+
+  // Each step, and so each word of a copy, is one cycle for the devices too.
+  claim identical(@machine, after_steps(old @machine, @program.code, old cycles - cycles))
+  claim @devices.now == old @devices.now + old cycles - cycles
+  claim every line: Line {
+    @devices.is_waiting(line) == (old @devices).is_waiting_after(line, old cycles - cycles)
+  }
+
+  // No step starts while an interrupt that's allowed is waiting.
+  claim every taken in 0..old cycles - cycles {
+    every line: Line {
+      not ((old @devices).is_waiting_after(line, taken)
+        and allows(after_steps(old @machine, @program.code, taken), @program, line))
+    }
+  }
+
+  allowed = min(cycles, @devices.quiet_cycles())
+  var unused: Size = allowed
+  exit = @machine.run_for(@program.code, edit unused, @next_checkpoint)
+  proof adds_steps(@log.events, @program, old @machine, @machine)
+  @devices.pass_time(allowed - unused)
+  cycles -= allowed - unused
+  exit
+}
+
 // Returns whether the machine took one. The timer has priority.
 fn Recorder.deliver_interrupt(edit self) -> Bool {
   proved require not is_finished(@log.events)
   claim not is_finished(@log.events)
+  claim result == (old self).has_allowed_interrupt() and (result or not @has_allowed_interrupt())
+
+  // A line is only lowered by entering its handler.
+  claim every line: Line {
+    if (old @devices).is_waiting(line) and not @devices.is_waiting(line) {
+      @program.handlers[Int(line)] == @machine.position.address
+        and @machine.interrupted_at == old @machine.position.address
+    }
+  }
 
   if not @machine.accepts_interrupts() { return false }
   for line in Line.all {
@@ -123,3 +154,15 @@ fn Recorder.deliver_input(edit self, device: Device) {
 }
 
 fn Recorder.event(self, action: Action) -> Event { Event { position: @machine.position, action } }
+
+// The rest of this file is only for the proofs.
+
+spec fn Recorder.has_allowed_interrupt(self) -> Bool {
+  any line: Line {
+    @devices.is_waiting(line) and allows(@machine, @program, line)
+  }
+}
+
+spec fn allows(machine: Machine, program: Program, line: Line) -> Bool {
+  machine.is_enabled and machine.interrupted_at is none and program.handlers[Int(line)] is not none
+}
