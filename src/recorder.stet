@@ -88,7 +88,7 @@ fn Recorder.log_checkpoint_if_due(edit self) {
 }
 
 // Runs until the machine or a device needs attention, or `cycles` have been used up.
-fn Recorder.run_undisturbed(edit self, edit cycles: Size) -> Exit? {
+inline fn Recorder.run_undisturbed(edit self, edit cycles: Size) -> Exit? {
   proved require not @has_allowed_interrupt()
   claim @machine.printed == old @machine.printed + machine.bytes_written(result)
 

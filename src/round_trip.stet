@@ -17,8 +17,10 @@ pub fn replays_exactly(program: Program, settings: Settings, slices: [Size]) -> 
   var recorder = Recorder.new(program, settings), ending: Ending? = none
   var log = List<u8>(), output = List<u8>()
   for cycles in slices {
-    // However the run is sliced, the pieces add up to the log and the output so far.
+    // However the run is sliced, the pieces add up to the log so far.
     invariant log == recorder.log.taken and not event_log.is_finished(recorder.log.events)
+
+    // The same goes for the output.
     invariant output == recorder.machine.printed
 
     if ending is none { ending = recorder.run(cycles, edit output) }
