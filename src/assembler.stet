@@ -121,7 +121,7 @@ fn Statement.read_operand(edit self, operand: Operand, edit scanner: scan.Scanne
   match operand {
     :destination => @instruction.register = read_writable_register(edit scanner)
     :source => @instruction.register = read_register(edit scanner) else fail expected("a register")
-    :pointer => @instruction.base = read_writable_register(edit scanner)
+    :pointer => @instruction.pointer = read_writable_register(edit scanner)
     :counter => @instruction.counter = read_writable_register(edit scanner)
     :value => match read_register(edit scanner) {
       some(base) => @instruction.base = base

@@ -21,7 +21,7 @@ pub proof fn is_like_loop(start: Machine, code: Code, steps: Size) {
 
   spec instruction = code[start.position.address]
   spec to = start.registers[instruction.register]
-  spec from = start.registers[instruction.base]
+  spec from = start.registers[instruction.pointer]
   spec count = start.registers[instruction.counter]
 
   require instruction.op == :copy and instruction.has_different_registers()
@@ -33,7 +33,7 @@ pub proof fn is_like_loop(start: Machine, code: Code, steps: Size) {
   claim after.memory.words[..] == after_loop(start.memory.words[..], to, from, steps)
   claim every register in 0..program.register_count {
     after.registers[register] - start.registers[register]
-      == if register == instruction.register or register == instruction.base {
+      == if register == instruction.register or register == instruction.pointer {
         copied
       } else if register == instruction.counter {
         -copied

@@ -4,7 +4,6 @@ must only panic explicitly
 
 import crc
 import fnv
-import hint
 import ./memory { Memory, WordAddress }
 import ./program { Address, Code, Device, Instruction }
 
@@ -249,19 +248,18 @@ pub inline fn Machine.step(edit self, code: Code) -> Exit? {
   none
 }
 
-// One step of a `copy`. Inlining this, or passing it the instruction, slows the other instructions.
+// One step of a `copy`.
 fn Machine.copy_word(edit self, code: Code) -> Exit? {
   require @position.address < code.size
 
-  hint.no_inline()
   instruction = code[@position.address]
   count = @registers[instruction.counter]
   if count > 0 {
     to = WordAddress.of(@registers[instruction.register]) else return :ended(:outside_memory)
-    from = WordAddress.of(@registers[instruction.base]) else return :ended(:outside_memory)
+    from = WordAddress.of(@registers[instruction.pointer]) else return :ended(:outside_memory)
     @memory.store(to, @memory.words[from])
     @registers[instruction.register] = u32(to + 1)
-    @registers[instruction.base] = u32(from + 1)
+    @registers[instruction.pointer] = u32(from + 1)
     @registers[instruction.counter] = count - 1
   }
 

@@ -58,11 +58,13 @@ pub table Op | operands: List<Operand> {
 }
 
 // A `value` or `memory` operand is the register `base` plus `constant`, so that running an
-// instruction never has to ask which form was written. A `pointer` is `base` alone.
+// instruction never has to ask which form was written. A `pointer` has its own field, since
+// sharing `base` with it slows the other instructions.
 pub data Instruction {
   op: Op,
   register: Register = 0,
   base: Register = 0,
+  pointer: Register = 0,
   counter: Register = 0,
   device: Device = :sensor,
   constant: u32 = 0,
@@ -71,7 +73,7 @@ pub data Instruction {
 
 // The assembler requires this of a `copy`.
 pub fn Instruction.has_different_registers(self) -> Bool {
-  @register != @base and @register != @counter and @base != @counter
+  @register != @pointer and @register != @counter and @pointer != @counter
 }
 
 pub type Code = List<Instruction> where it.size <= max_instructions
@@ -97,8 +99,8 @@ pub fn Program.fingerprint(self) -> u32 {
     bytes.put_le32(each.constant)
     bytes.put_le16(each.target)
 
-    // Other instructions leave this out, so that logs from before `copy` still match.
-    if each.op == :copy { bytes.push(each.counter) }
+    // Other instructions leave these out, so that logs from before `copy` still match.
+    if each.op == :copy { bytes.extend([each.pointer, each.counter]) }
   }
 
   crc.crc32(0, bytes)

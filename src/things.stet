@@ -38,7 +38,7 @@ pub fn Thing.may_be_changed_by(self, instruction: Instruction) -> Bool {
   match self {
     :register(register) => {
       (register == instruction.register and op.operands.has(:destination))
-        or (op is :copy and (register == instruction.base or register == instruction.counter))
+        or (op is :copy and (register == instruction.pointer or register == instruction.counter))
         or (register == program.stack_register and op is :push | :pop | :call | :ret)
     }
     :word(_) => op is :push | :call | :copy
