@@ -188,6 +188,26 @@ test "the program isn't overwritten through a link, or by a replay" with scenari
   })
 }
 
+test "another program isn't lost to a wildcard, swapped arguments or --memory" with scenarios {
+  other = "IRRL: output \"b\"\nhalt\n"
+  with_tool(() => {
+    write_file("b.asm", other)
+    write_file("run.log", "")
+    no_log = refused("b.asm: this isn't a log, so it won't be replaced")
+    expect run_command("record hi.asm b.asm --seed 2") == no_log
+    expect run_command("record run.log b.asm") == no_log
+    for command in ["record", "replay"] {
+      ran = run_command("{command} hi.asm run.log --memory b.asm")
+      expect ran.exit_code == 2 and ran.stdout == "hi"
+      expect ran.stderr.ends_with("irr: b.asm: this isn't a memory file, so it won't be replaced\n")
+    }
+
+    expect read_file("b.asm") == other
+    ran = run_command("record b.asm run.log")
+    expect ran.exit_code == 0 and ran.stdout == "b" and ran.stderr.contains("halted")
+  })
+}
+
 test "whatever fails, there's a whole log or none" with scenarios {
   with_tool(() => check_all_or_nothing("record hi.asm log --seed 1"))
 }
