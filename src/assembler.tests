@@ -131,3 +131,7 @@ test "r0 can be read, and no instruction can write it" {
 
   for op in ["beq", "bne", "blt", "bge"] { expect mistake_in("{op} r0, r0, 0") == "none" }
 }
+
+test "no program begins as a log does" (rest: Text) {
+  expect assemble("IRRL\u{1}{each("", ":", " ")}{rest}") fails Error { line_number: 1, .. }
+}

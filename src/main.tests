@@ -208,6 +208,45 @@ test "another program isn't lost to a wildcard, swapped arguments or --memory" w
   })
 }
 
+// Each place on a command line that names a file to save.
+table Saver     | command: Str {
+  record_log    | "record hi.asm FILE"
+  record_memory | "record hi.asm log --memory FILE"
+  replay_memory | "replay hi.asm log --memory FILE"
+}
+
+// Saves over a file of the user's, which has to be replaced just if it looks like the new one.
+fn check_saving_over(contents: [u8]) {
+  saver = each(Saver.all)
+  name = each("mine", "alias")
+  with_tool(() => {
+    _ = run_command("record hi.asm log --memory ram")
+    write_file("mine", contents)
+    main_host().run_function(() => file_details.make_symlink("mine", "alias"))
+    is_log = saver == :record_log
+    is_same_kind = if is_log { contents.starts_with("IRRL\u{1}") } else { contents.size == 65_536 }
+
+    ran = run_command(saver.command.replace("FILE", name))
+    if is_same_kind or contents.is_empty() {
+      expect ran.exit_code == 0
+      expect read_file_bytes("mine") == read_file_bytes(if is_log { "log" } else { "ram" })
+    } else {
+      expect read_file_bytes("mine") == contents
+      expect ran.exit_code == 2 and ran.stderr.contains("irr: {name}: ")
+      expect ran.stdout == if is_log { "" } else { "hi" }
+    }
+  })
+}
+
+test "a file is replaced only by its own kind, however it begins" (rest: List<u8>) with scenarios {
+  check_saving_over(concat([each("", "IRRL", "IRRL\u{1}"), rest]))
+}
+
+test "a file is replaced only by its own kind, whatever its size" with scenarios {
+  contents = concat([each("IRRL\u{1}", "IRRL:"), "\n".repeat(131_072)])
+  check_saving_over(contents[..each(0, 1, 4, 5, 65_535, 65_536, 65_537, 131_072)])
+}
+
 test "whatever fails, there's a whole log or none" with scenarios {
   with_tool(() => check_all_or_nothing("record hi.asm log --seed 1"))
 }

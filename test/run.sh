@@ -66,6 +66,35 @@ for pair in INT:130 TERM:143; do
   cmp before after
 done
 
+# A program that's moved to the log's name in mid-run isn't replaced either.
+rm hung
+"$PROGRAM" record hang.asm late --max-cycles 20000000000 > hung 2> err &
+recorder=$!
+while [ ! -s hung ] && kill -0 $recorder; do sleep 0.05; done
+cp hang.asm late
+kill -TERM $recorder
+code=0
+wait $recorder || code=$?
+cmp hang.asm late
+[ $code = 2 ] || { echo "expected the recording to be refused, but got $code"; exit 1; }
+expect_text err 'recording with seed'
+
+# A device or a standard stream isn't replaced, so it's written whatever it holds.
+expect_exit 0 "$PROGRAM" record "$examples/logger.asm" /dev/null --seed 2
+expect_exit 0 "$PROGRAM" replay "$examples/logger.asm" good.log --memory /dev/null
+expect_exit 0 "$PROGRAM" replay "$examples/logger.asm" good.log --memory ram
+cat out ram > both
+for stream in /dev/stdout /dev/fd/1; do
+  expect_exit 0 "$PROGRAM" replay "$examples/logger.asm" good.log --memory $stream
+  cmp out both
+  "$PROGRAM" replay "$examples/logger.asm" good.log --memory $stream 2> err | cmp - both
+done
+
+for stream in /dev/stderr /dev/fd/2; do
+  expect_exit 0 "$PROGRAM" replay "$examples/logger.asm" good.log --memory $stream
+  tail -c 65536 err | cmp - ram
+done
+
 # Output that can't be written is never reported as a success.
 if [ -w /dev/full ]; then
   for command in record replay show; do
