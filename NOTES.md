@@ -20,6 +20,7 @@ None.
 9. `debug` never gets past the place where `replay` stops.
 10. A `copy` that isn't interrupted leaves memory as a loop of `load` and `store` would.
 11. An interrupt that's allowed never waits for more than one word of a `copy`.
+12. irr never replaces a file of mine that doesn't look like the kind it's saving.
 
 ## Other rules
 - The seed isn't in the log. A seed gives the same run whatever `--checksum-every` is, so a failure
@@ -39,8 +40,7 @@ None.
   signal.
 - If a recording's output can't be written, it stops, saves its log and exits with 2. `replay` and
   `show` stop with 2 too, or quietly with 141 if the output's reader has gone away.
-- An existing log or memory file is replaced. `--memory` is refused, after the run, if it names the
-  program or the log.
+- `--memory` is refused, after the run, if it names the program or the log, whatever their sizes.
 - Replay prints output as it goes, so a changed program's may be wrong before a checksum says so.
   After a departure, `--memory` saves the memory as it was where the replay stopped.
 - A log is checked whole before anything runs, so no part of a damaged one is replayed.
@@ -51,8 +51,6 @@ None.
 - A difference that's gone by the next checksum isn't reported, so a changed program that stores a
   wrong value and then clears it can replay with exit code 0. `--checksum-every 1` finds more.
 - Nothing of a run survives SIGKILL or a power cut, not even its seed.
-- The log's name is checked only before the run, so a program that's moved to that name in mid-run is
-  replaced. `--memory` is checked only after the run.
 - A log has to fit in memory, since it's read whole. With `--checksum-every 1`, examples/sieve.asm
   logs 6 GB in a billion instructions.
 - A CR with no LF doesn't end a line of a program, so a comment runs on through it.

@@ -29,6 +29,9 @@ const version: u8 = 1
 const header_size = 9
 const trailer_size = 4
 
+// How every log begins. A program can begin with the magic, but not with the version after it.
+pub const signature: List<u8> = concat([magic, [version]])
+
 pub type Action =
   | input(Device, u32)
   | interrupt(Line)

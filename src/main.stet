@@ -12,6 +12,7 @@ import ./debugger { Debugger }
 import ./devices
 import ./event_log
 import ./machine { Ending, Machine, ends_with }
+import ./memory
 import ./messages
 import ./program { Program }
 import ./recorder { Recorder }
@@ -53,6 +54,9 @@ const slice_cycles = 1 << 20
 // How long the output's reader is waited for after a signal. A write that has begun gets 2s more.
 const reader_grace = 1s
 
+// Saving to one of these adds to the stream and replaces nothing, even if it leads to a file.
+const standard_streams: List<Str> = ["/dev/stdout", "/dev/stderr", "/dev/fd/1", "/dev/fd/2"]
+
 // A file is only ever saved whole, and only by `record` and `replay`, whose claims say which.
 claim never uses files except [files.read, io.save, io.save_with]
 claim never uses files except [files.read, record, replay]
@@ -85,8 +89,13 @@ fn record(source: Path, log: Path, options: RecordOptions) -> u8 {
     io.is_same_file(saved, source) returned false and io.is_same_file(saved, log) returned false
   }
 
+  // Nor without a check that it would only replace a file of its own kind.
+  claim before io.save_with(saved, _, _) { refuse_unless_log(saved) returned _ }
+  claim before io.save(saved, _, _) { refuse_unless_image(saved) returned _ }
+
   program = load_program(source)
   refuse_overwriting(log, source)
+  refuse_unless_log(log)
   seed = options.seed else Random.below(1_000_000_000)
   var recording = Recorder.new(program, recorder.Settings {
     seed,
@@ -96,9 +105,14 @@ fn record(source: Path, log: Path, options: RecordOptions) -> u8 {
 
   stop = sockets.receive_signals([:int, :term, :hup], signals => {
     run_and_save(edit recording, options.max_cycles, signals, log)
-  }) catch error {
+  }) catch failure {
+    message = match failure {
+      Refusal(refusal) => refusal.message
+      io.Error(error) => error.unquoted()
+    }
+
     // With no log, the seed is the only way back to a rare failure.
-    fail Refusal { message: "{error.unquoted()} (recording with seed {seed})" }
+    fail Refusal { message: "{message} (recording with seed {seed})" }
   }
 
   // This returns, and gives what follows 5s, in case standard error has stalled too.
@@ -127,10 +141,12 @@ fn run_and_save(
   proved require recording.log.events.is_empty()
 
   var stop = Stop {}
-  io.save_with(
-    log,
-    add_to_log => stop = run_to_end(edit recording, max_cycles, signals, add_to_log),
-  )
+  io.save_with(log, add_to_log => {
+    stop = run_to_end(edit recording, max_cycles, signals, add_to_log)
+
+    // Another file may have taken the name during the run.
+    refuse_unless_log(log)
+  })
 
   // A short run spends most of its time saving, and a signal that isn't read would be dropped.
   stop.signal = stop.signal else signals.next(wait: 0s)
@@ -178,6 +194,8 @@ fn replay(source: Path, log: Path, options: ReplayOptions) -> u8 {
   claim before io.save(saved, _, _) {
     io.is_same_file(saved, source) returned false and io.is_same_file(saved, log) returned false
   }
+
+  claim before io.save(saved, _, _) { refuse_unless_image(saved) returned _ }
 
   program = load_program(source)
   bytes = io.read(log)
@@ -257,6 +275,7 @@ fn assemble(text: Str, source: Path) -> Program {
 fn save_memory(machine: Machine, image: Path, source: Path, log: Path) {
   refuse_overwriting(image, source)
   refuse_overwriting(image, log)
+  refuse_unless_image(image)
   io.save(image, machine.memory.image())
 }
 
@@ -264,6 +283,25 @@ fn refuse_overwriting(output: Path, precious: Path) {
   if io.is_same_file(output, precious) {
     fail Refusal { message: "saving {output} would overwrite {precious}" }
   }
+}
+
+fn refuse_unless_log(path: Path) {
+  if size_replaced(path) == 0 { return }
+  if io.open(path).read_exact(0, event_log.signature.size) != event_log.signature {
+    fail Refusal { message: "{path}: this isn't a log, so it won't be replaced" }
+  }
+}
+
+fn refuse_unless_image(path: Path) {
+  if size_replaced(path) is not 0 | memory.image_size {
+    fail Refusal { message: "{path}: this isn't a memory file, so it won't be replaced" }
+  }
+}
+
+// How many bytes would be lost by saving there. A device or a pipe is left for the save to judge.
+fn size_replaced(path: Path) -> Int {
+  if standard_streams.has(path.display()) { return 0 }
+  if io.stat(path) is some(stat) and stat.kind == :file { stat.size } else { 0 }
 }
 
 fn exit_code_for(ending: Ending?) -> u8 {

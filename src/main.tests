@@ -260,9 +260,11 @@ test "whatever fails, an earlier log is kept or wholly replaced" with scenarios 
 
 test "an existing log and memory file are replaced" with scenarios {
   with_tool(() => {
-    for name in ["log", "ram"] { write_file(name, "old".repeat(30_000)) }
+    write_file("log", "IRRL\u{1}" + "old".repeat(30_000))
+    write_file("ram", "x".repeat(65_536))
     expect run_command("record hi.asm log --memory ram").exit_code == 0
     expect read_file_bytes("log")?.size == 28 and read_file_bytes("ram")?.size == 65_536
+    expect read_file_bytes("ram")?.first() == 0
   })
 }
 

@@ -3,6 +3,7 @@
 import splitmix
 
 pub const word_count = 1 << 14
+pub const image_size = 4 * word_count
 pub type WordAddress = Int where 0 <= it < word_count
 
 // `weighted_sum` adds up each word times its address's weight, and wraps.
