@@ -1,0 +1,22 @@
+#!/bin/sh
+# Tests that a search by the built program, $PROGRAM, is about as quick with many watches as with one.
+set -eu
+. "$(dirname "$0")/timing"
+
+# Crosses the run both ways, with the words from $1 to $2 watched.
+search() {
+  { seq -f 'watch [%g]' "$1" "$2"; printf 'continue\nreverse\n'; } |
+    (ulimit -t 10; exec "$PROGRAM" debug p.asm p.log) > "answers$1" ||
+    { echo "with [$1] to [$2] watched, the search failed or took over 10 seconds"; exit 1; }
+}
+
+# The program's lines are separated by slashes. It mustn't change a word from $2 to $3, or word 12000.
+check() {
+  echo "$1" | tr / '\n' > p.asm
+  "$PROGRAM" record p.asm p.log --seed 1 --max-cycles 20000000 2> /dev/null
+  expect_within_twice "$1" 'search 12000 12000' "search $2 $3"
+  cmp answers12000 "answers$2"
+}
+
+check 'again: mov r1, 8000 / mov r2, 0 / mov r3, 4000 / copy r1, r2, r3 / jump again' 5000 5255
+check 'again: push r1 / call f / pop r1 / jump again / f: ret' 5000 5255
