@@ -72,6 +72,37 @@ test "continue and reverse each visit every stop, and nothing else" (seed: Int) 
   }
 }
 
+test "with many words watched, continue and reverse stop at each change to memory" (seed: Int) {
+  (program, log) = random_run(seed, 150)
+  moments = every_moment(Playhead.new(program, event_log.parse(log)))
+  var timeline = Timeline.new(moments[0], few), stops = Stops.new()
+
+  // Most of the stores, copies and pushes go to these.
+  words = List.filled_by(70, at => at) + List.filled_by(30, at => 990 + at)
+  for address in words {
+    stops = stops.with_watch(Named { thing: :word(address), spelling: "" }, program.code)
+  }
+
+  timeline.set_stops(stops)
+  last = moments.size - 1
+  is_stop = List.filled_by(last, index => words.any(address => {
+    thing: Thing = :word(address)
+    thing.value(moments[index]) != thing.value(moments[index + 1])
+  }))
+
+  for index in 1..=last {
+    if index < last and not is_stop[index] { continue }
+    timeline.to_next_stop()
+    expect timeline.here.steps == index
+  }
+
+  for index in reverse 0..last {
+    if index > 0 and not is_stop[index] { continue }
+    timeline.to_previous_stop()
+    expect timeline.here.steps == index
+  }
+}
+
 test "any series of moves agrees with a list of every moment" (seed: Int) {
   (program, log) = random_run(seed, 150)
   moments = every_moment(Playhead.new(program, event_log.parse(log)))

@@ -11,12 +11,24 @@ search() {
 }
 
 # The program's lines are separated by slashes. It mustn't change a word from $2 to $3, or word 12000.
+# $4 has any more options for its recording.
 check() {
   echo "$1" | tr / '\n' > p.asm
-  "$PROGRAM" record p.asm p.log --seed 1 --max-cycles 20000000 2> /dev/null
+  "$PROGRAM" record p.asm p.log --seed 1 --max-cycles 20000000 ${4-} 2> /dev/null
   expect_within_twice "$1" 'search 12000 12000' "search $2 $3"
   cmp answers12000 "answers$2"
 }
 
 check 'again: mov r1, 8000 / mov r2, 0 / mov r3, 4000 / copy r1, r2, r3 / jump again' 5000 5255
 check 'again: push r1 / call f / pop r1 / jump again / f: ret' 5000 5255
+
+# Nor does it matter what the program does. Each of these loops has one kind of step, and those that
+# write memory put a word's own value back in it. All the words below 10000 are watched.
+for body in 'add r1, 1' 'load r1, [5]' 'store r0, [5]' 'push r0 / pop r1' \
+  'mov r1, 0 / mov r2, 4000 / mov r3, 4000 / copy r1, r2, r3' 'input r1, serial' 'input r1, noise' \
+  'output r1' 'enable / disable'; do
+  check "mov sp, 100 / again: $body / jump again" 0 9999
+done
+
+check 'mov sp, 100 / again: call f / jump again / f: ret' 100 11999
+check '.on timer, tick / enable / again: jump again / tick: resume' 0 9999 '--timer-period 3'
