@@ -16,7 +16,7 @@ None.
 6. Recording never overwrites my program, and never leaves me with half a log.
 7. However I reach a moment in `debug`, forwards or backwards, I see exactly the state that `replay`
    has there.
-8. `continue` and `reverse` find the same stops, and skip none.
+8. `continue` and `reverse` find the same stops, and skip none, however many words I watch.
 9. `debug` never gets past the place where `replay` stops.
 10. A `copy` that isn't interrupted leaves memory as a loop of `load` and `store` would.
 11. An interrupt that's allowed never waits for more than one word of a `copy`.
@@ -68,3 +68,5 @@ None.
   times as long as `replay`, and a `back` at most a tenth of a second. That limit is for the search,
   and not for answering the stops on the way. However long a run is, memory stays within 100 MB of
   `replay`'s, so in a far longer one a `back` can take longer.
+- With any number of words watched, `continue` and `reverse` take at most twice as long as with one,
+  whichever instructions write memory. That too leaves out answering the stops.

@@ -6,7 +6,6 @@ import ./event_log { Log }
 import ./messages
 import ./playhead { Playhead }
 import ./program { Program }
-import ./stops { Stops }
 import ./timeline { Timeline }
 
 pub type Debugger { source_lines: List<Str>, timeline: Timeline }
@@ -42,11 +41,9 @@ pub fn Debugger.obey<E>(edit self, command: Command, answer: fn(Str) fails E) fa
         named.map(each => "{each.spelling} = {each.thing.value_text(@timeline.here)}\n").join("")
       )
     }
-    :watch(named) => {
-      @timeline.set_stops(@timeline.stops.with_watch(named, @timeline.here.program.code))
-    }
-    :break_at(address) => @timeline.set_stops(@timeline.stops.with_break(address))
-    :clear => @timeline.set_stops(Stops.new())
+    :watch(named) => @timeline.add_watch(named)
+    :break_at(address) => @timeline.add_break(address)
+    :clear => @timeline.clear_stops()
     :quit => {}
   }
 }

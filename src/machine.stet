@@ -289,6 +289,30 @@ inline fn Machine.stack_top(self) -> u32? {
   @memory.words[try WordAddress.of(@registers[program.stack_register])]
 }
 
+// The one word of memory that the next instruction may change, found without running it.
+pub inline fn Machine.word_to_change(self, code: Code) -> WordAddress? {
+  claim every address: WordAddress {
+    result == address or stepped(self, code).memory.words[address] == @memory.words[address]
+  }
+
+  instruction = try code.get(@position.address)
+  operand = @registers[instruction.base] +% instruction.constant
+  below_stack = @registers[program.stack_register] -% 1
+  (to, value) = match instruction.op {
+    :store => (operand, @registers[instruction.register])
+    :push => (below_stack, operand)
+    :call => (below_stack, u32(@position.address) + 1)
+    :copy => {
+      from = try WordAddress.of(@registers[instruction.pointer])
+      (@registers[instruction.register], @memory.words[from])
+    }
+    else => return none
+  }
+
+  address = try WordAddress.of(to)
+  if @memory.words[address] != value { address } else { none }
+}
+
 // The device that the next instruction reads, if it's an `input`.
 pub fn Machine.wanted_input(self, code: Code) -> Device? {
   claim (result is not none)

@@ -3,6 +3,7 @@ must only panic explicitly
 
 import ./event_log { Event, Events, Log }
 import ./machine { Ending, Machine }
+import ./memory { WordAddress }
 import ./moments { State, agrees, moment, past_checkpoints }
 import ./program { Line, Program }
 import ./replayer { Reason }
@@ -41,6 +42,10 @@ pub inline fn Playhead.step(edit self) -> End? {
   claim @is_same_run(old self)
   claim (result is not none) == (old self).is_last()
   claim if result is none { @steps == old @steps + 1 } else { identical(self, old self) }
+  claim every address: WordAddress {
+    (old @machine).word_to_change(@program.code) == address
+      or @machine.memory.words[address] == old @machine.memory.words[address]
+  }
 
   if @machine.position.is_before(@upcoming.event.position) {
     match @machine.step(@program.code) {

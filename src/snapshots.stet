@@ -2,6 +2,7 @@
 // running on from one of these. Each takes 64 KB, and there's a limit on how many are kept.
 must only panic explicitly
 
+import ./memory { WordAddress }
 import ./playhead { End, Playhead }
 
 type Count = Int where it >= 2
@@ -37,6 +38,10 @@ pub inline fn Snapshots.step(edit self, edit playhead: Playhead) -> End? {
   claim identical(@first, old @first) and playhead.is_same_run(@first)
   claim (result is not none) == (old playhead).is_last()
   claim playhead.steps == old playhead.steps + Int(result is none)
+  claim every address: WordAddress {
+    (old playhead.machine).word_to_change(playhead.program.code) == address
+      or playhead.machine.memory.words[address] == old playhead.machine.memory.words[address]
+  }
 
   if playhead.step() is some(end) { return end }
   if (playhead.steps & (@limits.interval - 1)) == 0 { @keep(copy playhead) }

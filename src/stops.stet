@@ -3,22 +3,31 @@ must only panic explicitly
 
 import ./event_log { Event }
 import ./machine { Machine, stepped }
-import ./memory
+import ./memory { WordAddress }
 import ./moments { moment }
 import ./program { Address, Code, Program }
-import ./things { Named }
+import ./things { Named, Thing }
+
+// Whether an instruction may be a stop: never, only if it changes a watched word, or in any case.
+type Suspicion = cleared | writer | suspect
 
 pub type Stops {
   pub readonly watches: List<Named> = [],  // in the order watched
   pub readonly breaks: Set<Address> = Set(),
 
-  // These let a search rule out most moments at a cost that doesn't grow with the number of stops.
-  suspect_addresses: Box<[Bool; 65_536]> = Box.of([false; 65_536]),
+  // With these, the cost of a search doesn't grow with the number of stops.
+  suspicions: Box<[Suspicion; 65_536]> = Box.of([Suspicion.cleared; 65_536]),  // by Address
+  is_any_word_watched: Bool = false,
   watched_words: Box<[Bool; memory.word_count]> = Box.of([false; memory.word_count]),
+  pub readonly watched_others: List<Thing> = [],  // the few things that aren't words
 }
-  claim every address in @breaks { @suspect_addresses[address] }
-  claim every watched in @watches {
-    if watched.thing is :word(address) { @watched_words[address] }
+  claim every address in @breaks { @suspicions[address] == :suspect }
+  claim if @is_any_word_watched {
+    any watched in @watches { watched.thing is :word(_) }
+  }
+  claim every address: WordAddress { @watched_words[address] == @is_watched(:word(address)) }
+  claim every thing: Thing {
+    @watched_others.has(thing) == (thing is not :word(_) and @is_watched(thing))
   }
 
 pub fn Stops.new() -> Stops {
@@ -27,40 +36,45 @@ pub fn Stops.new() -> Stops {
   Stops {}
 }
 
-pub fn Stops.with_watch(self, take named: Named, code: Code) -> Stops {
-  claim result.breaks == @breaks and if @is_for(code) { result.is_for(code) }
-  claim result.watches
-    == if @watches.any(watched => watched.thing == named.thing) {
-      @watches
-    } else {
-      @watches + [named]
-    }
+pub fn Stops.add_watch(edit self, take named: Named, code: Code) {
+  claim @breaks == old @breaks and if (old self).is_for(code) { @is_for(code) }
+  claim @watches
+    == if (old self).is_watched(named.thing) { old @watches } else { old @watches + [named] }
 
-  var stops = copy self
-  if @watches.any(watched => watched.thing == named.thing) { return stops }
-  if named.thing is :word(address) { stops.watched_words[address] = true }
-  for address, instruction in code {
-    if named.thing.may_be_changed_by(instruction) { stops.suspect_addresses[address] = true }
+  if named.thing is :word(address) {
+    if @watched_words[address] { return }
+    if not @is_any_word_watched { @suspect_changers(named.thing, code) }
+    @is_any_word_watched = true
+    @watched_words[address] = true
+  } else {
+    if @watched_others.has(named.thing) { return }
+    @suspect_changers(named.thing, code)
+    @watched_others.push(named.thing)
   }
 
-  stops.watches.push(named)
-  stops
+  @watches.push(named)
 }
 
-pub fn Stops.with_break(self, address: Address) -> Stops {
-  claim result.watches == @watches
+fn Stops.suspect_changers(edit self, thing: Thing, code: Code) {
+  for address, instruction in code {
+    if thing.may_be_changed_by(instruction) and @suspicions[address] != :suspect {
+      @suspicions[address] = if thing is :word(_) { :writer } else { :suspect }
+    }
+  }
+}
+
+pub fn Stops.add_break(edit self, address: Address) {
+  claim @watches == old @watches
   claim every other: Address {
-    result.breaks.has(other) == (other == address or @breaks.has(other))
+    @breaks.has(other) == (other == address or (old @breaks).has(other))
   }
 
   claim every code: Code {
-    if @is_for(code) { result.is_for(code) }
+    if (old self).is_for(code) { @is_for(code) }
   }
 
-  var stops = copy self
-  stops.breaks.add(address)
-  stops.suspect_addresses[address] = true
-  stops
+  @breaks.add(address)
+  @suspicions[address] = :suspect
 }
 
 // Whether it's plain, without running it, that the machine's next instruction isn't a stop.
@@ -74,11 +88,20 @@ pub inline fn Stops.rules_out(self, machine: Machine, code: Code) -> Bool {
   }
 
   address = machine.position.address
-  if address >= code.size or @suspect_addresses[address] { return false }
-  instruction = code[address]
-  if instruction.op != :store { return true }
-  word = machine.registers[instruction.base] +% instruction.constant
-  word < memory.word_count and not @watched_words[word]
+  if address >= code.size { return false }
+  suspicion = @suspicions[address]
+  suspicion == :cleared or (suspicion == :writer and @word_to_change(machine, code) is none)
+}
+
+// The watched word that the machine's next instruction may change.
+pub inline fn Stops.word_to_change(self, machine: Machine, code: Code) -> WordAddress? {
+  claim if result is some(word) { @is_watched(:word(word)) }
+  claim if machine.word_to_change(code) is some(word) and @is_watched(:word(word)) {
+    result == word
+  }
+
+  word = try machine.word_to_change(code)
+  if @watched_words[word] { word } else { none }
 }
 
 // The rest of this file is only for the proofs.
@@ -89,6 +112,10 @@ pub spec fn Stops.is_stop(self, program: Program, events: [Event], steps: Int) -
   moment(program, events, steps) is some(here)
     and moment(program, events, steps + 1) is some(next)
     and @is_stop_between(here.machine, next.machine)
+}
+
+pub spec fn Stops.is_watched(self, thing: Thing) -> Bool {
+  any watched in @watches { watched.thing == thing }
 }
 
 pub spec fn Stops.is_stop_between(self, here: Machine, next: Machine) -> Bool {
@@ -103,7 +130,10 @@ pub spec fn Stops.is_changed(self, here: Machine, next: Machine) -> Bool {
 pub spec fn Stops.is_for(self, code: Code) -> Bool {
   every watched in @watches {
     every address in 0..code.size {
-      if watched.thing.may_be_changed_by(code[address]) { @suspect_addresses[address] }
+      if watched.thing.may_be_changed_by(code[address]) {
+        @suspicions[address] == :suspect
+          or (@suspicions[address] == :writer and watched.thing is :word(_))
+      }
     }
   }
 }

@@ -32,7 +32,7 @@ pub fn Thing.value_text(self, moment: Playhead) -> Text {
   if self is :interrupts { interrupts_in(moment.machine).description } else { "{@value(moment)}" }
 }
 
-// This leaves out `store`, since which word that changes is only known as it runs.
+// The answer is the same for every word, since which one is changed is only known as it runs.
 pub fn Thing.may_be_changed_by(self, instruction: Instruction) -> Bool {
   op = instruction.op
   match self {
@@ -41,7 +41,7 @@ pub fn Thing.may_be_changed_by(self, instruction: Instruction) -> Bool {
         or (op is :copy and (register == instruction.pointer or register == instruction.counter))
         or (register == program.stack_register and op is :push | :pop | :call | :ret)
     }
-    :word(_) => op is :push | :call | :copy
+    :word(_) => op is :store | :push | :call | :copy
     :output => op is :output
     :interrupts => op is :enable | :disable | :resume
   }
@@ -65,13 +65,7 @@ pub spec fn Thing.value_in(self, machine: Machine) -> Int {
 
 pub proof fn is_unchanged(thing: Thing, machine: Machine, code: Code) {
   require machine.position.address < code.size
-  claim {
-    instruction = code[machine.position.address]
-    is_stored = instruction.op == :store
-      and thing is :word(address)
-      and address == machine.registers[instruction.base] +% instruction.constant
-    if not thing.may_be_changed_by(instruction) and not is_stored {
-      thing.value_in(stepped(machine, code)) == thing.value_in(machine)
-    }
+  claim if not thing.may_be_changed_by(code[machine.position.address]) {
+    thing.value_in(stepped(machine, code)) == thing.value_in(machine)
   }
 }

@@ -2,10 +2,13 @@
 must only panic explicitly
 
 import ./machine { Position, is_later }
+import ./memory { WordAddress }
 import ./moments { is_in_order, moment }
 import ./playhead { Playhead }
+import ./program { Address }
 import ./snapshots { Limits, Snapshots }
 import ./stops { Stops }
+import ./things { Named, Thing }
 
 // The moments from `start` up to `end`, and the stops among them, all counted in steps.
 data Stretch { start: Size = 0, end: Size = 0, found: List<Size> = [] }
@@ -26,11 +29,30 @@ pub fn Timeline.new(take first: Playhead, limits: Limits = Limits {}) -> Timelin
   Timeline { here: first, snapshots: Snapshots.new(first, limits) }
 }
 
-pub fn Timeline.set_stops(edit self, take stops: Stops) {
-  proved require stops.is_for(@here.program.code)
-  claim identical(@here, old @here) and identical(@stops, stops)
+pub fn Timeline.clear_stops(edit self) {
+  claim identical(@here, old @here) and @stops.watches.is_empty() and @stops.breaks.is_empty()
 
-  @stops = stops
+  @stops = Stops.new()
+  @searched = Stretch {}
+}
+
+pub fn Timeline.add_watch(edit self, take named: Named) {
+  claim identical(@here, old @here) and @stops.breaks == old @stops.breaks
+  claim every thing: Thing {
+    @stops.is_watched(thing) == (thing == named.thing or (old @stops).is_watched(thing))
+  }
+
+  @stops.add_watch(named, @here.program.code)
+  @searched = Stretch {}
+}
+
+pub fn Timeline.add_break(edit self, address: Address) {
+  claim identical(@here, old @here) and @stops.watches == old @stops.watches
+  claim every other: Address {
+    @stops.breaks.has(other) == (other == address or (old @stops.breaks).has(other))
+  }
+
+  @stops.add_break(address)
   @searched = Stretch {}
 }
 
@@ -149,7 +171,7 @@ fn pass_stop(edit scout: Playhead, edit snapshots: Snapshots, stops: Stops, end:
     none => scout.steps >= end or scout.is_last()
   }
 
-  values = stops.watches.map(watched => watched.thing.value(scout))
+  values = stops.watched_others.map(thing => thing.value(scout))
   while scout.steps < end {
     invariant old scout.steps <= scout.steps <= max(old scout.steps, end)
     invariant not stops.is_changed(old scout.machine, scout.machine)
@@ -160,10 +182,31 @@ fn pass_stop(edit scout: Playhead, edit snapshots: Snapshots, stops: Stops, end:
     scout.skip(stops, min(end - 1, snapshots.before_next(scout)))
     steps = scout.steps
     is_break = stops.breaks.has(scout.machine.position.address)
+    word = stops.word_to_change(scout.machine, scout.program.code)
+    before = word.map(address => scout.machine.memory.words[address])
+    spec earlier = scout.machine
     if snapshots.step(edit scout) is not none { break }
     if is_break { return steps }
-    for index, watched in stops.watches {
-      if watched.thing.value(scout) != values[index] { return steps }
+    prove every address: WordAddress {
+      if stops.is_watched(:word(address)) and word != address {
+        scout.machine.memory.words[address] == earlier.memory.words[address]
+      }
+    }
+
+    // The word may not have changed after all, as when an interrupt lands here.
+    if word is some(address) and scout.machine.memory.words[address] != before { return steps }
+    for index, thing in stops.watched_others {
+      if thing.value(scout) != values[index] { return steps }
+    }
+
+    prove every thing in stops.watched_others {
+      thing.value_in(scout.machine) == thing.value_in(old scout.machine)
+    }
+
+    prove every watched in stops.watches {
+      watched.thing.value_in(scout.machine) == watched.thing.value_in(earlier)
+    } by {
+      prove stops.is_watched(watched.thing)
     }
   }
 

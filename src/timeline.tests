@@ -20,7 +20,8 @@ fn set_random_stops(
   edit rng: random.Rng,
   moments: [Playhead],
 ) -> List<Bool> {
-  var stops = Stops.new(), is_stop = List.filled(moments.size, false)
+  timeline.clear_stops()
+  var is_stop = List.filled(moments.size, false)
   for _ in 0..rng.below(3) {
     thing: Thing = match rng.below(7) {
       0 => :register(u8(rng.below(6)))
@@ -31,7 +32,7 @@ fn set_random_stops(
       5 => :interrupts
       else => {
         address = u16(rng.below(27))
-        stops = stops.with_break(address)
+        timeline.add_break(address)
         for index, moment in moments {
           if moment.machine.position.address == address { is_stop[index] = true }
         }
@@ -40,7 +41,7 @@ fn set_random_stops(
       }
     }
 
-    stops = stops.with_watch(Named { thing, spelling: "" }, moments[0].program.code)
+    timeline.add_watch(Named { thing, spelling: "" })
     for index in 1..moments.size {
       if thing.value_text(moments[index - 1]) != thing.value_text(moments[index]) {
         is_stop[index - 1] = true
@@ -48,7 +49,6 @@ fn set_random_stops(
     }
   }
 
-  timeline.set_stops(stops)
   is_stop
 }
 
@@ -75,15 +75,14 @@ test "continue and reverse each visit every stop, and nothing else" (seed: Int) 
 test "with many words watched, continue and reverse stop at each change to memory" (seed: Int) {
   (program, log) = random_run(seed, 150)
   moments = every_moment(Playhead.new(program, event_log.parse(log)))
-  var timeline = Timeline.new(moments[0], few), stops = Stops.new()
+  var timeline = Timeline.new(moments[0], few)
 
   // Most of the stores, copies and pushes go to these.
   words = List.filled_by(70, at => at) + List.filled_by(30, at => 990 + at)
   for address in words {
-    stops = stops.with_watch(Named { thing: :word(address), spelling: "" }, program.code)
+    timeline.add_watch(Named { thing: :word(address), spelling: "" })
   }
 
-  timeline.set_stops(stops)
   last = moments.size - 1
   is_stop = List.filled_by(last, index => words.any(address => {
     thing: Thing = :word(address)
