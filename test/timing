@@ -19,6 +19,6 @@ expect_within_twice() {
     [ $took -gt $limit ] || return 0
   done
 
-  echo "$1: took $took ms, but the limit is $limit ms"
+  printf '%s\n' "$1: took $took ms, but the limit is $limit ms"
   exit 1
 }
