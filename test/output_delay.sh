@@ -9,6 +9,11 @@ printf 'IRRL\1\0\0\0\0\100\200\200\200\200\200\200\200\200\1\0\0\0\0\0\0\0\0\0\0
 # Each of these replays p.asm for a second, with its output on the way to the file `seen`.
 replay='timeout -s KILL 1 "$PROGRAM" replay p.asm $log 2> /dev/null'
 to_pipe() { eval "$replay" | cat > seen; }
+to_file() { eval "$replay" > seen; }
+to_terminal() { script -qec "$replay" /dev/null < /dev/null > seen; }
+
+outputs='to_pipe to_file'
+if script -qec true /dev/null < /dev/null > /dev/null 2>&1; then outputs="$outputs to_terminal"; fi
 
 # The whole of $2 has to arrive within half a second. A busy machine gets several tries.
 check() {
@@ -29,3 +34,18 @@ check() {
 export log=endless.log
 printf 'output "booted\\n"\nhang: jump hang\n' > p.asm
 check to_pipe booted
+
+check_each_output() { for output in $outputs; do check $output "$1"; done; }
+
+# The text has no newline, and the second part comes after the first has been written.
+prints='output "boo"
+wait: add r1, 1
+bne r1, 5000000, wait
+output "ted"'
+
+# However the program hangs: in a short loop, in a copy, or with as few branches as can be.
+for hang in nop "$(printf 'mov r1, 0\nmov r2, 0\nmov r3, 16384\ncopy r1, r2, r3')" \
+  "$(yes 'add r1, 1' | head -n 65000)"; do
+  printf '%s\nhang: %s\njump hang\n' "$prints" "$hang" > p.asm
+  check_each_output booted
+done
