@@ -41,6 +41,10 @@ None.
 - If a recording's output can't be written, it stops, saves its log and exits with 2. `replay` and
   `show` stop with 2 too, or quietly with 141 if the output's reader has gone away.
 - `--memory` is refused, after the run, if it names the program or the log, whatever their sizes.
+- On any output, a replay takes at most twice as long as its recording did there.
+- If the reader keeps up, a replay's output reaches a terminal, a pipe or a file within half a second
+  of the program's printing it, with or without a newline. A signal that ends the replay loses what's
+  still on its way.
 - Replay prints output as it goes, so a changed program's may be wrong before a checksum says so.
   After a departure, `--memory` saves the memory as it was where the replay stopped.
 - A log is checked whole before anything runs, so no part of a damaged one is replayed.

@@ -104,14 +104,14 @@ pub fn Machine.run_for(edit self, code: Code, edit cycles: Size, branch_limit: I
   none
 }
 
-// Runs until the machine is at `goal` or has gone past it.
-pub fn Machine.run_until(edit self, code: Code, goal: Position) -> Exit? {
-  // If the goal is on the machine's way, it stops short only to print or unmask, and is then still
-  // on its way to the same state. So however many calls it takes, it arrives in that state.
+// Runs until the machine is at `goal` or has gone past it, or has taken more branches than
+// `last_branch`.
+pub fn Machine.run_until(edit self, code: Code, goal: Position, last_branch: BranchCount) -> Exit? {
+  // If the goal is on the machine's way, it's still on its way to the same state wherever it stops
+  // short. So however many calls it takes, it arrives in that state.
   claim if state_at(goal, old self, code) is some(arrived) {
     match result {
-      none => identical(self, arrived)
-      some(:wrote(_) | :unmasked) => identical(state_at(goal, self, code), some(arrived))
+      none | some(:wrote(_) | :unmasked) => identical(state_at(goal, self, code), some(arrived))
       some(:wants_input(_) | :ended(_)) => false
     }
   }
@@ -131,10 +131,18 @@ pub fn Machine.run_until(edit self, code: Code, goal: Position) -> Exit? {
     some(:wrote(_) | :unmasked) =>
       is_later(goal, old @position) and is_later(@position, old @position)
     some(:wants_input(_) | :ended(_)) => is_later(goal, @position)
-    none => not is_later(goal, @position)
+    none => not is_later(goal, @position) or @position.branches > last_branch
   }
 
-  while @position.is_before(goal) {
+  claim @position.branches <= max(old @position.branches, last_branch + 1)
+
+  end = if goal.branches <= last_branch {
+    goal
+  } else {
+    Position { branches: last_branch + 1, address: 0 }
+  }
+
+  while @position.is_before(end) {
     decreases max(distance(@position, goal), 0)
 
     // The steps so far lead here, and the ones that are left lead to the goal if it's on the way.

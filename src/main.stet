@@ -1,4 +1,4 @@
-// The command line, and all that touches files or the terminal.
+// The command line, and all that touches files.
 must only panic explicitly
 
 import cli
@@ -14,6 +14,7 @@ import ./event_log
 import ./machine { Ending, Machine, ends_with }
 import ./memory
 import ./messages
+import ./printer { Printer }
 import ./program { Program }
 import ./recorder { Recorder }
 import ./replayer
@@ -201,10 +202,13 @@ fn replay(source: Path, log: Path, options: ReplayOptions) -> u8 {
   bytes = io.read(log)
   parsed = parse_log(bytes, log, program)
 
-  var machine = Machine.new(), outcome: replayer.Outcome = :reproduced(none)
-  io.with_stdout(print => {
-    outcome = replayer.replay(edit machine, program, parsed, byte => print([byte]))
+  var machine = Machine.new(), output = Printer.new()
+  outcome = replayer.replay(edit machine, program, parsed, progress => match progress {
+    :printed(byte) => output.add([byte])
+    :still_running => output.flush_if_due()
   })
+
+  output.flush()
 
   match outcome {
     :reproduced(ending) => say("replayed: {messages.ending_at(ending, machine.position, program)}")
@@ -223,10 +227,9 @@ fn show(source: Path, log: Path) -> u8 {
   program = load_program(source)
   bytes = io.read(log)
   parsed = parse_log(bytes, log, program)
-  io.with_stdout(print => {
-    for event in parsed.events() { print("{messages.event_text(event, program)}\n") }
-  })
-
+  var output = Printer.new()
+  for event in parsed.events() { output.add("{messages.event_text(event, program)}\n") }
+  output.flush()
   0
 }
 

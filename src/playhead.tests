@@ -7,7 +7,11 @@ import ./recorder { Settings }
 fn end_like_replay(program: Program, bytes: [u8]) -> End {
   log = event_log.parse(bytes)
   var machine = Machine.new(), output_size = 0
-  expected: End = match replayer.replay(edit machine, program, log, _ => output_size += 1) {
+  outcome = replayer.replay(edit machine, program, log, progress => {
+    if progress is :printed(_) { output_size += 1 }
+  })
+
+  expected: End = match outcome {
     :reproduced(ending) => :finished(ending)
     :departed(departure) => :departed(departure.reason)
   }

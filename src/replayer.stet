@@ -4,8 +4,8 @@ must only panic explicitly
 import ./event_log { Action, Event, Log }
 import ./history { adds_event, after_event, after_events, after_trying, can_happen, final_state }
 import ./machine {
-  Checksums, Ending, Machine, Position, can_branch, distance, ends_with, is_later, leads_on,
-  leads_to, state_at, towards,
+  BranchCount, Checksums, Ending, Machine, Position, can_branch, distance, ends_with, is_later,
+  leads_on, leads_to, state_at, towards,
 }
 import ./program { Device, Line, Program }
 
@@ -28,16 +28,22 @@ pub data Departure {
 
 pub type Outcome = reproduced(Ending?) | departed(Departure)
 
+// What a replay tells its caller as it goes. `still_running` comes every 256 branches, whatever the
+// program does, so that's at least once in 17 million instructions.
+pub type Progress = printed(u8) | still_running
+
+const branches_per_report = 256  // a power of two
+
 // Leaves `machine` where the replay stopped.
 pub fn replay<E>(
   edit machine: Machine,
   program: Program,
   log: Log,
-  print: fn(u8) fails E,
+  report: fn(Progress) fails E,
 ) -> Outcome fails E uses nothing {
-  // It fails as soon as printing does, and only then.
-  claim fails == emit failed
-  claim before emit(_, _) { emit never failed }
+  // It fails as soon as `report` does, and only then.
+  claim fails == pass_on failed
+  claim before pass_on(_, _) { pass_on never failed }
 
   // If the log's events can happen to this program, the replay succeeds, and ends where they lead.
   claim if succeeds and after_events(old machine, program, log.listed()) is some(last) {
@@ -56,7 +62,7 @@ pub fn replay<E>(
   }
 
   // With any program, it follows the events in order, and stops at the first that doesn't fit.
-  claim before follow(_, _, event, _) {
+  claim before follow(_, _, event, _, _) {
     follow never returned some(_) and log.listed().get(follow.calls.size) == event
   }
 
@@ -65,7 +71,7 @@ pub fn replay<E>(
       :reproduced(_) => follow never returned some(_) and follow.calls.size == log.listed().size
       :departed(departure) => {
         index = follow.calls.size - 1
-        (any follow(_, _, _, _) returned some(reason) { reason == departure.reason })
+        (any follow(_, _, _, _, _) returned some(reason) { reason == departure.reason })
           and log.listed().get(index) == departure.next_event
           and departure.last_match == last_checkpoint(log.listed(), index)
       }
@@ -101,9 +107,9 @@ pub fn replay<E>(
 
   claim never panics except [Machine.branch]
 
-  var last_match: Position? = none
+  var last_match: Position? = none, last_branch: BranchCount = 0
   for event in log.events() {
-    invariant emit never failed
+    invariant pass_on never failed
     invariant follow never returned some(_) and follow.calls.size <= log.listed().size
     invariant _rest.remaining() == log.listed()[follow.calls.size..]
     invariant last_match == last_checkpoint(log.listed(), follow.calls.size)
@@ -128,7 +134,7 @@ pub fn replay<E>(
     }
 
     proof adds_event(old machine, program, log.listed()[..follow.calls.size], event)
-    if follow(edit machine, program, event, print) is some(reason) {
+    if follow(edit machine, program, event, edit last_branch, report) is some(reason) {
       return :departed(Departure { reason, next_event: event, last_match })
     }
 
@@ -180,15 +186,17 @@ spec fn last_checkpoint(events: [Event], count: Int) -> Position? {
   if event.action is :checkpoint(_) { event.position } else { last_checkpoint(events, count - 1) }
 }
 
-// Runs up to the event, and makes it happen, or else returns why it can't.
+// Runs up to the event, and makes it happen, or else returns why it can't. The next
+// `still_running` is due after `last_branch`.
 fn follow<E>(
   edit machine: Machine,
   program: Program,
   event: Event,
-  print: fn(u8) fails E,
+  edit last_branch: BranchCount,
+  report: fn(Progress) fails E,
 ) -> Reason? fails E {
-  claim fails == emit failed
-  claim before emit(_, _) { emit never failed }
+  claim fails == pass_on failed
+  claim before pass_on(_, _) { pass_on never failed }
   claim if succeeds and after_event(old machine, program, event) is some(next) {
     result is none and identical(machine, next)
   }
@@ -240,7 +248,7 @@ fn follow<E>(
 
   claim if succeeds and result is some(reason) { is_true_of(reason, event, machine, program) }
 
-  loop {
+  while machine.position.is_before(event.position) {
     decreases max(distance(machine.position, event.position), 0)
     invariant emit.calls.size == machine.printed.size - old machine.printed.size
     invariant if can_branch(machine) { leads_to(old machine, machine, program.code) }
@@ -255,14 +263,19 @@ fn follow<E>(
       identical(state_at(event.position, machine, program.code), some(arrived))
     }
 
+    if machine.position.branches > last_branch {
+      pass_on(:still_running, report)
+      last_branch = machine.position.branches | (branches_per_report - 1)
+    }
+
     spec earlier = machine
-    stop = machine.run_until(program.code, event.position)
+    stop = machine.run_until(program.code, event.position, last_branch)
     proof if can_branch(machine) { leads_on(old machine, earlier, machine, program.code) }
-    match stop else break {
-      :wrote(byte) => emit(byte, print)
-      :unmasked => {}
-      :wants_input(device) => return :unlogged_input(device)
-      :ended(ending) => return :ended(ending)
+    match stop {
+      some(:wrote(byte)) => emit(byte, report)
+      some(:unmasked) | none => {}
+      some(:wants_input(device)) => return :unlogged_input(device)
+      some(:ended(ending)) => return :ended(ending)
     }
   }
 
@@ -292,8 +305,11 @@ pub fn perform(edit machine: Machine, program: Program, action: Action) fails Re
   }
 }
 
-// A claim can't name a closure's calls, so all output goes through here.
-fn emit<E>(byte: u8, print: fn(u8) fails E) fails E { print(byte) }
+// A claim can't name a closure's calls, so all output goes through `emit`, and every report through
+// `pass_on`.
+fn emit<E>(byte: u8, report: fn(Progress) fails E) fails E { pass_on(:printed(byte), report) }
+
+fn pass_on<E>(progress: Progress, report: fn(Progress) fails E) fails E { report(progress) }
 
 fn check_state(machine: Machine, logged: Checksums) fails Reason {
   found = machine.checksums()

@@ -7,7 +7,10 @@ data Replayed { outcome: Outcome, output: List<u8>, machine: Machine }
 
 fn replayed(program: Program, log: [u8]) -> Replayed {
   var machine = Machine.new(), output = List<u8>()
-  outcome = replay(edit machine, program, event_log.parse(log), byte => output.push(byte))
+  outcome = replay(edit machine, program, event_log.parse(log), progress => {
+    if progress is :printed(byte) { output.push(byte) }
+  })
+
   Replayed { outcome, output, machine }
 }
 
@@ -178,4 +181,26 @@ test "a changed program departs, or else has the same output and memory" (seed: 
     expect ending == recording.ending and again.output == recording.output
     expect again.machine.memory.image() == recording.machine.memory.image()
   }
+}
+
+test "a replay reports every 256 branches, however many events the log has" (
+  seed: Int,
+  period: u16,
+  interval: u16,
+) {
+  program = random_program(seed)
+  settings = Settings {
+    seed,
+    timer_period: Int(period) + 1,
+    branches_per_checkpoint: Int(interval) + 1,
+  }
+
+  log = recorded(program, settings, [5000]).log
+  var machine = Machine.new(), reports = 0
+  _ = replay(edit machine, program, event_log.parse(log), progress => {
+    if progress is :still_running { reports += 1 }
+  })
+
+  // The run may end just as one is due.
+  expect 0 <= reports - machine.position.branches / 256 <= 1
 }
