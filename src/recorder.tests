@@ -1,3 +1,4 @@
+import random
 import ./helpers { assembled, busy, events_in, recorded }
 
 const echo = """
@@ -153,4 +154,31 @@ test "after a handler, a copy carries on from its registers" {
   recording = recorded(assembled(source))
   expect recording.ending == :halted and not interrupts_in(recording.log).is_empty()
   expect recording.machine.registers[1..4].map(value => Int(value)) == expected
+}
+
+// A loop that waits for a serial byte. It has up to four reads, each in line or in a routine, and
+// each followed by a delay of its own.
+fn waiting_loop(edit rng: random.Rng) -> Text {
+  var source = ".on timer, tick / {if rng.chance(0.5) { "enable" } else { "nop" }} / "
+  if rng.chance(0.5) { source.add("input r1, serial / ") }
+  source.add("poll: ")
+  for index in 0..rng.between(1, 4) {
+    source.add(if rng.chance(0.5) { "input r1, serial / " } else { "call read / " })
+    source.add("bne r1, 0, got / mov r2, {rng.between(1, 3)} / ")
+    source.add("delay{index}: sub r2, 1 / bne r2, 0, delay{index} / ")
+  }
+
+  source + "jump poll / got: output r1 / jump poll / read: input r1, serial / ret / tick: resume"
+}
+
+test "a wait costs next to nothing, whatever its loop looks like" (seed: Int) {
+  var rng = random.new(seed)
+  settings = Settings { seed, timer_period: 3000, branches_per_checkpoint: 3000 }
+  recording = recorded(assembled(waiting_loop(edit rng)), settings, [12_000])
+  events = events_in(recording.log)
+  others = events.count(event => event.action != :input(:serial, 0))
+
+  // Of a thousand reads or more, only the few around each other event take any room.
+  expect events.size - others >= 1000
+  expect recording.log.size <= 13 + 64 * others
 }
