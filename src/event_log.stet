@@ -14,6 +14,10 @@
 //   0x40  the recording was stopped   the same checksums
 //
 // A log's last event is one of the last two kinds, and no other is.
+//
+// In place of a series of inputs there may be a Repeat. That's the tag 0x5n, its count and its span
+// as varints, and then the n + 1 events of its first pass. The next event's branches are counted
+// from its last read.
 must only panic explicitly
 
 part proofs/event_log
@@ -23,11 +27,13 @@ import cursor
 import leb128
 import ./machine { BranchCount, Checksums, Ending, Position, is_later }
 import ./program { Device, Line }
+import ./repeats { Repeat }
 
 const magic = "IRRL"
 const version: u8 = 1
 const header_size = 9
 const trailer_size = 4
+const repeat_tag: u8 = 0x50
 
 // How every log begins. A program can begin with the magic, but not with the version after it.
 pub const signature: List<u8> = concat([magic, [version]])
@@ -146,6 +152,13 @@ pub fn parse(bytes: [u8]) -> Log fails Unreadable {
   loop {
     invariant is_whole(input, previous) == is_whole(cursor.new(encoded_events), start)
 
+    if is_at_repeat(input) {
+      repeat = read_repeat(edit input, previous.branches) catch _ { fail :malformed }
+      if repeat.first_pass[0].position.is_before(previous) { fail :malformed }
+      previous = repeat.last().position
+      continue
+    }
+
     event = read_event(edit input, previous.branches) catch _ { fail :malformed }
     if event.position.is_before(previous) { fail :malformed }
     if event.action is :finish(_, _) { break }
@@ -167,8 +180,15 @@ pub proof fn changed_byte_is_refused(bytes: [u8], at: Int, byte: u8) {
   if at < end { crc.crc32_shows_change(0, bytes[..end], at, byte) }
 }
 
-pub type Events { input: cursor.Cursor, branches: BranchCount = 0 }
-  claim @input.is_at_end() or is_whole(@input, Position { branches: @branches, address: 0 })
+pub type Events {
+  input: cursor.Cursor,
+  branches: BranchCount = 0,  // at the last event before `input`
+  repeat: Repeat? = none,     // if that has reads still to come
+  reads_taken: u16 = 0,       // from `repeat`
+}
+  claim (@input.is_at_end() and @repeat is none)
+    or is_whole(@input, Position { branches: @branches, address: 0 })
+  claim if @repeat is some(repeat) { @reads_taken < repeat.count }
 
 pub fn Log.events(self) -> Events {
   claim result.remaining() == @listed() and not @listed().is_empty()
@@ -187,11 +207,51 @@ pub Events is Iterator {
       none => (old self).remaining().is_empty()
     }
 
+    if @repeat is none and is_at_repeat(@input) { @start_repeat() }
+    if @repeat is some(repeat) {
+      read = repeat.get(@reads_taken)
+      @reads_taken += 1
+      if @reads_taken == repeat.count { @repeat = none }
+      return read
+    }
+
     if @input.is_at_end() { return none }
     event = read_event(edit @input, @branches) catch _ { panic("parse has checked every event") }
     @branches = event.position.branches
     event
   }
+}
+
+fn Events.start_repeat(edit self) {
+  proved require @repeat is none and is_at_repeat(@input)
+  claim never panics
+  claim @repeat is not none and @remaining() == (old self).remaining()
+
+  repeat = read_repeat(edit @input, @branches) catch _ { panic("parse has checked every event") }
+  @branches = repeat.last().position.branches
+  @reads_taken = 0
+  @repeat = repeat
+}
+
+inline fn is_at_repeat(input: cursor.Cursor) -> Bool {
+  input.rest.first() is some(tag) and repeat_tag <= tag < repeat_tag + repeats.max_pass_size
+}
+
+fn read_repeat(edit input: cursor.Cursor, earlier_branches: BranchCount) -> Repeat {
+  claim never panics
+  claim if succeeds { input.rest.size < old input.rest.size }
+
+  pass_size = input.u8() % 16 + 1
+  count = u16.of(input.varint()) else fail Unreadable.malformed
+  span = u32.of(input.varint()) else fail Unreadable.malformed
+  var first_pass = List<Event>(), branches = earlier_branches
+  for _ in 0..pass_size {
+    read = read_event(edit input, branches)
+    branches = read.position.branches
+    first_pass.push(read)
+  }
+
+  Repeat.of(first_pass, span, count) else fail Unreadable.malformed
 }
 
 fn read_event(edit input: cursor.Cursor, earlier_branches: BranchCount) -> Event {

@@ -95,7 +95,7 @@ test "impossible events are refused, even with a good trailer" {
   impossible: List<List<u8>> = [
     [0x03, 0, 0, 0],                             // no such device
     [0x12, 0, 0],                                // no such line
-    [0x50, 0, 0],                                // no such kind
+    [0x60, 0, 0],                                // no such kind
     [0x10, 0, 6],                                // later than the next event
     [0x10, 0, 0x80, 0x80, 0x04],                 // a 17-bit address
     [0x00, 0, 0, 0x80, 0x80, 0x80, 0x80, 0x10],  // a 33-bit value
@@ -113,4 +113,42 @@ test "any events that are accepted can be listed" (events: List<u8>) {
   }
 
   expect log.events().last()?.action is some(:finish(_, _))
+}
+
+// Five reads, by a loop that has two in each pass of three branches.
+const repeat_bytes: List<u8> = [0x51, 5, 3, 0x01, 10, 4, 0, 0x01, 1, 2, 0]
+
+const repeated_reads: List<Event> = [
+  at(10, 4, :input(:serial, 0)),
+  at(11, 2, :input(:serial, 0)),
+  at(13, 4, :input(:serial, 0)),
+  at(14, 2, :input(:serial, 0)),
+  at(16, 4, :input(:serial, 0)),
+]
+
+test "a repeat, worked by hand" {
+  bytes = sealed(concat([repeat_bytes, [0x40, 1, 0], sum_bytes]))
+  expect parse(bytes).events().list() == repeated_reads + [at(17, 0, :finish(none, sums))]
+}
+
+test "impossible repeats are refused, even with a good trailer" {
+  stop = concat([[0x40, 1, 5], sum_bytes])
+  read: List<u8> = [0x01, 0, 4, 0]
+  expect refusal(sealed(concat([[0x50, 3, 1], read, stop]))) is none
+  expect refusal(sealed(concat([[0x50, 3, 1], read]))) == :malformed
+
+  impossible: List<List<u8>> = [
+    concat([[0x50, 0, 1], read]),                               // no reads
+    concat([[0x51, 1, 1], read, read]),                         // less than a pass
+    concat([[0x50, 0x80, 0x80, 0x04, 1], read]),                // a 17-bit count
+    concat([[0x50, 3, 0x80, 0x80, 0x80, 0x80, 0x10], read]),    // a 33-bit span
+    [0x50, 3, 1, 0x10, 0, 4],                                   // an interrupt
+    concat([[0x50, 3, 1, 0x50, 3, 1], read]),                   // another repeat
+    concat([[0x51, 4, 1], read, [0x01, 0, 3, 0]]),              // out of order in a pass
+    concat([[0x51, 4, 1], read, [0x01, 1, 5, 0]]),              // and from one pass to the next
+    concat([[0x10, 0, 5, 0x50, 3, 1], read]),                   // before the last event
+    concat([[0x50, 3, 1], read, [0x10, 0, 3]]),                 // later than the next event
+    concat([[0x50, 3, 1, 0x01], [u8(0xff); 8], [0x7f, 4, 0]]),  // 2^63 branches
+  ]
+  for repeat in impossible { expect refusal(sealed(repeat + stop)) == :malformed }
 }

@@ -24,11 +24,20 @@ pub spec fn events_in(bytes: [u8]) -> [Event] {
 
 pub spec fn Log.listed(self) -> [Event] { events_from(cursor.new(@encoded_events), 0) }
 
-pub spec fn Events.remaining(self) -> [Event] { events_from(@input, @branches) }
+pub spec fn Events.remaining(self) -> [Event] {
+  later = events_from(@input, @branches)
+  if @repeat is some(repeat) { repeat.reads_from(@reads_taken) + later } else { later }
+}
 
 // Whether the events that are left can be read, are in order, and stop at the first finish.
 spec fn is_whole(input: cursor.Cursor, previous: Position) -> Bool {
   decreases input.rest.size
+
+  if is_at_repeat(input) {
+    (repeat, rest) = first_repeat(input, previous.branches) else return false
+    return not is_later(previous, repeat.first_pass[0].position)
+      and is_whole(rest, repeat.last().position)
+  }
 
   (event, rest) = first_event(input, previous.branches) else return false
   not is_later(previous, event.position)
@@ -41,6 +50,11 @@ spec fn is_whole(input: cursor.Cursor, previous: Position) -> Bool {
 
 spec fn events_from(input: cursor.Cursor, earlier_branches: BranchCount) -> [Event] {
   decreases input.rest.size
+
+  if is_at_repeat(input) {
+    (repeat, rest) = first_repeat(input, earlier_branches) else return []
+    return repeat.reads_from(0) + events_from(rest, repeat.last().position.branches)
+  }
 
   (event, rest) = first_event(input, earlier_branches) else return []
   [event] + events_from(rest, event.position.branches)
@@ -55,6 +69,15 @@ fn first_event(input: cursor.Cursor, earlier_branches: BranchCount) -> (Event, c
   (event, after)
 }
 
+fn first_repeat(input: cursor.Cursor, earlier_branches: BranchCount) -> (Repeat, cursor.Cursor)? {
+  claim never panics
+  claim if result is some((_, rest)) { rest.rest.size < input.rest.size }
+
+  var after = copy input
+  repeat = read_repeat(edit after, earlier_branches) catch _ { return none }
+  (repeat, after)
+}
+
 // ## What's written
 
 pub spec fn is_finished(events: [Event]) -> Bool {
@@ -65,7 +88,7 @@ pub spec fn last_position(events: [Event]) -> Position {
   if events.last() is some(event) { event.position } else { start }
 }
 
-spec fn is_in_order(events: [Event]) -> Bool {
+pub spec fn is_in_order(events: [Event]) -> Bool {
   every i in 1..events.size {
     events[i - 1].action is not :finish(_, _)
       and not is_later(events[i - 1].position, events[i].position)
