@@ -21,6 +21,8 @@ None.
 10. A `copy` that isn't interrupted leaves memory as a loop of `load` and `store` would.
 11. An interrupt that's allowed never waits for more than one word of a `copy`.
 12. irr never replaces a file of mine that doesn't look like the kind it's saving.
+13. However small the log, replay gives each read the value that it had, at its own moment, and no read
+    that the recording didn't make.
 
 ## Other rules
 - The seed isn't in the log. A seed gives the same run whatever `--checksum-every` is, so a failure
@@ -55,6 +57,9 @@ None.
 - A difference that's gone by the next checksum isn't reported, so a changed program that stores a
   wrong value and then clears it can replay with exit code 0. `--checksum-every 1` finds more.
 - Nothing of a run survives SIGKILL or a power cut, not even its seed.
+- Logs from earlier versions still open, and no run's log is larger than theirs was. An earlier version
+  refuses a log with a repeat in it, as having "an event that no recording could make".
+- A billion instructions of polling `serial` log under 40 MB, and replay in under 60 MB of memory.
 - A log has to fit in memory, since it's read whole. With `--checksum-every 1`, examples/sieve.asm
   logs 6 GB in a billion instructions.
 - A CR with no LF doesn't end a line of a program, so a comment runs on through it.

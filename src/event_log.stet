@@ -35,6 +35,9 @@ const header_size = 9
 const trailer_size = 4
 const repeat_tag: u8 = 0x50
 
+// A longer wait is written as several repeats, so that the reads that are held stay in the cache.
+const max_held = 4096
+
 // How every log begins. A program can begin with the magic, but not with the version after it.
 pub const signature: List<u8> = concat([magic, [version]])
 
@@ -56,14 +59,19 @@ pub table Unreadable | message: Str {
 // Builds a log a piece at a time, so that a long one needn't be held in memory.
 pub type Writer {
   pending: List<u8>,
-  branches: BranchCount = 0,
+  branches: BranchCount = 0,  // at the last event that has been encoded
+  held: List<Event> = [],     // the reads since then, which all got the same as the one before
+  last_read: (Device, u32) = (:serial, 0),
   crc_of_taken: u32 = 0,
   fingerprint: ProofOnly<u32>,
+  entries: ProofOnly<List<Entry>> = proof_only([]),
   pub readonly events: ProofOnly<List<Event>> = proof_only([]),
   pub readonly taken: ProofOnly<List<u8>> = proof_only([]),
 }
-  claim @taken + @pending == log_bytes(@fingerprint, @events)
-  claim is_in_order(@events) and @branches == last_position(@events).branches
+  claim @taken + @pending == log_bytes(@fingerprint, @entries)
+  claim @events == events_of(@entries) + @held and is_in_order(@events)
+  claim @branches == last_position(events_of(@entries)).branches
+  claim @held.size <= max_held and every read in @held { read.action is :input(_, _) }
   claim @crc_of_taken == crc.crc32_of(0, @taken)
 
 pub fn Writer.new(fingerprint: u32) -> Writer {
@@ -75,19 +83,43 @@ pub fn Writer.new(fingerprint: u32) -> Writer {
   }
 }
 
-pub fn Writer.add(edit self, event: Event) {
+pub inline fn Writer.add(edit self, event: Event) {
   require event.position.branches >= @branches
   proved require not is_finished(@events) and not is_later(last_position(@events), event.position)
   claim @events == old @events + [event] and @taken == old @taken
 
-  proof appends(@events, event, 0)
+  var is_waiting = false
+  if event.action is :input(device, value) {
+    is_waiting = (device, value) == @last_read
+    @last_read = (device, value)
+  }
+
+  if not @held.is_empty() and (not is_waiting or @held.size == max_held) { @encode_held() }
   @events = proof_only(@events + [event])
+  if is_waiting {
+    @held.push(event)
+    return
+  }
+
+  proof appends(@entries, [:event(event)], 0)
+  @entries = proof_only(@entries + [:event(event)])
   put_event(edit @pending, event, @branches)
   @branches = event.position.branches
   if event.action is :finish(_, _) { @pending.put_le32(crc.crc32(@crc_of_taken, @pending)) }
 }
 
-// The bytes that have been added since the last call.
+fn Writer.encode_held(edit self) {
+  proved require not @held.is_empty()
+  claim @held.is_empty() and @events == old @events and @taken == old @taken
+
+  added = put_reads(edit @pending, @held, @branches)
+  proof appends(@entries, added, 0)
+  @entries = proof_only(@entries + added)
+  @branches = @held[@held.size - 1].position.branches
+  @held.clear()
+}
+
+// The bytes that have been encoded since the last call.
 pub fn Writer.take_bytes(edit self) -> List<u8> {
   claim @taken == old @taken + result and @events == old @events
 
@@ -95,7 +127,7 @@ pub fn Writer.take_bytes(edit self) -> List<u8> {
   claim if is_finished(@events) and @taken.size <= max_size {
     is_log(@taken) and events_in(@taken) == @events
   } by {
-    log_reads_back(@taken, @fingerprint, @events)
+    log_reads_back(@taken, @fingerprint, @entries)
   }
 
   @taken = proof_only(@taken + @pending)
@@ -103,7 +135,59 @@ pub fn Writer.take_bytes(edit self) -> List<u8> {
   replace(edit @pending, [])
 }
 
-fn put_event(edit out: List<u8>, event: Event, earlier_branches: BranchCount) {
+// Writes the reads as repeats where it can, and otherwise one by one.
+fn put_reads(
+  edit out: List<u8>,
+  reads: [Event],
+  earlier_branches: BranchCount,
+) -> ProofOnly<List<Entry>> {
+  proved require reads.size <= max_held and is_in_order(reads)
+  proved require every read in reads { earlier_branches <= read.position.branches }
+  claim out == old out + entries_bytes(result, earlier_branches) and events_of(result) == reads
+
+  spec var entries = List<Entry>()
+  var done = 0, branches = earlier_branches, singles = 0
+  while done < reads.size {
+    invariant 0 <= singles <= done <= reads.size and events_of(entries) == reads[..done]
+    invariant out == old out + entries_bytes(entries, earlier_branches)
+    invariant branches == branches_after(entries, earlier_branches)
+
+    // Reads with no pattern are searched less and less often, which keeps them as quick to log.
+    if singles is 0 | 1 | 4 | 32 | 256 | 1024 and repeats.find(reads[done..]) is some(repeat) {
+      proof appends(entries, [:repeat(repeat)], earlier_branches)
+      spec entries = entries + [:repeat(repeat)]
+      put_repeat(edit out, repeat, branches)
+      done += repeat.count
+      singles = 0
+    } else {
+      proof appends(entries, [:event(reads[done])], earlier_branches)
+      spec entries = entries + [:event(reads[done])]
+      put_event(edit out, reads[done], branches)
+      done += 1
+      singles += 1
+    }
+
+    branches = reads[done - 1].position.branches
+  }
+
+  proof_only(entries)
+}
+
+fn put_repeat(edit out: List<u8>, repeat: Repeat, earlier_branches: BranchCount) {
+  require earlier_branches <= repeat.first_pass[0].position.branches
+  claim out == old out + repeat_bytes(repeat, earlier_branches)
+
+  out.push(repeat_tag + u8(repeat.first_pass.size - 1))
+  leb128.put(edit out, repeat.count)
+  leb128.put(edit out, repeat.span)
+  var branches = earlier_branches
+  for read in repeat.first_pass {
+    put_event(edit out, read, branches)
+    branches = read.position.branches
+  }
+}
+
+inline fn put_event(edit out: List<u8>, event: Event, earlier_branches: BranchCount) {
   require earlier_branches <= event.position.branches
   claim out == old out + event_bytes(event, earlier_branches)
 
@@ -254,7 +338,7 @@ fn read_repeat(edit input: cursor.Cursor, earlier_branches: BranchCount) -> Repe
   Repeat.of(first_pass, span, count) else fail Unreadable.malformed
 }
 
-fn read_event(edit input: cursor.Cursor, earlier_branches: BranchCount) -> Event {
+inline fn read_event(edit input: cursor.Cursor, earlier_branches: BranchCount) -> Event {
   claim never panics
   claim if succeeds { input.rest.size < old input.rest.size }
   claim every event: Event {
@@ -273,7 +357,7 @@ fn read_event(edit input: cursor.Cursor, earlier_branches: BranchCount) -> Event
   Event { position: Position { branches, address }, action: read_action(edit input, tag) }
 }
 
-fn read_action(edit input: cursor.Cursor, tag: u8) -> Action {
+inline fn read_action(edit input: cursor.Cursor, tag: u8) -> Action {
   claim every action: Action {
     if tag == tag_of(action) and (old input.rest).starts_with(action_bytes(action)) {
       succeeds and result == action and old input.rest == action_bytes(action) + input.rest

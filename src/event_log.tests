@@ -1,3 +1,5 @@
+import random
+
 const sums = Checksums { registers: 1, memory: 2, output: 0x0403_0201 }
 const sum_bytes: List<u8> = [1, 0, 0, 0, 2, 0, 0, 0, 1, 2, 3, 4]
 
@@ -151,4 +153,70 @@ test "impossible repeats are refused, even with a good trailer" {
     concat([[0x50, 3, 1, 0x01], [u8(0xff); 8], [0x7f, 4, 0]]),  // 2^63 branches
   ]
   for repeat in impossible { expect refusal(sealed(repeat + stop)) == :malformed }
+}
+
+test "a wait is written as a repeat" {
+  first = at(9, 2, :input(:serial, 7))
+  reads = List.filled_by(9, i => at(10 + 3 * (i / 2) + i % 2, u16(4 - i % 2 * 2), first.action))
+  expect written([first] + reads + [at(23, 0, :finish(none, sums))]) == sealed(concat([
+    [0x01, 9, 2, 7],
+    [0x51, 9, 3, 0x01, 1, 4, 7, 0x01, 1, 2, 7],
+    [0x40, 1, 0],
+    sum_bytes,
+  ]))
+}
+
+// A log as the versions from before repeats wrote it.
+fn written_plainly(events: [Event]) -> List<u8> {
+  var bytes = List<u8>(), branches = 0
+  for event in events {
+    put_event(edit bytes, event, branches)
+    branches = event.position.branches
+  }
+
+  sealed(bytes)
+}
+
+fn check_reads_back(events: [Event]) {
+  bytes = written(events)
+  plain = written_plainly(events)
+  expect parse(bytes).events().list() == events and parse(plain).events().list() == events
+  expect bytes.size <= plain.size
+}
+
+// Loops that each go on for a while, and now and then differ in just one thing.
+fn random_waits(edit rng: random.Rng) -> List<Event> {
+  var events = List<Event>(), position = Position { branches: 0, address: 0 }
+  for _ in 0..rng.between(1, 5) {
+    gaps = List.filled_by(rng.between(1, 20), _ => [0, 1, 1, 2, 200, 1 << 31][rng.below(6)])
+    for index in 0..rng.below(100) {
+      var gap = gaps[index % gaps.size], address: u16 = 5, action: Action = :input(:serial, 0)
+      match rng.below(200) {
+        0 => gap += 1
+        1 => address = 6
+        2 => action = :input(:serial, 1)
+        3 => action = :input(:sensor, 0)
+        4 => action = :interrupt(:timer)
+        else => {}
+      }
+
+      if gap == 0 { address = position.address + 1 }
+      position = Position { branches: position.branches + gap, address }
+      events.push(Event { position, action })
+    }
+  }
+
+  events + [Event { position, action: :finish(none, sums) }]
+}
+
+test "each read of a wait comes back as it was, and no log is larger for it" (seed: Int) {
+  var rng = random.new(seed)
+  check_reads_back(random_waits(edit rng))
+}
+
+test "that holds for the longest waits, the longest gaps and the last branches" {
+  (first, gap) = each((0, 1), (0, (1 << 32) - 1), (0, 1 << 32), (Int.max_value() - 70_000, 1))
+  count = each(4095, 4096, 4097, 4100, 70_000)
+  reads = List.filled_by(count, index => at(first + index * gap, 0, :input(:serial, 0)))
+  check_reads_back(reads + [at(Int.max_value(), 1, :finish(none, sums))])
 }

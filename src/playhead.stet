@@ -65,7 +65,7 @@ pub inline fn Playhead.step(edit self) -> End? {
 
 // A faster way to take the steps that plainly aren't stops. It goes no further than `end` steps
 // from the first moment, and leaves the log's events to `step`.
-pub fn Playhead.skip(edit self, stops: Stops, end: Int) {
+pub inline fn Playhead.skip(edit self, stops: Stops, end: Int) {
   claim @is_same_run(old self) and old @steps <= @steps <= max(old @steps, end)
   claim if stops.is_for(@program.code) {
     every skipped in old @steps..@steps { not stops.is_stop(@program, @events(), skipped) }

@@ -174,7 +174,7 @@ fn waiting_loop(edit rng: random.Rng) -> Text {
 test "a wait costs next to nothing, whatever its loop looks like" (seed: Int) {
   var rng = random.new(seed)
   settings = Settings { seed, timer_period: 3000, branches_per_checkpoint: 3000 }
-  recording = recorded(assembled(waiting_loop(edit rng)), settings, [12_000])
+  recording = recorded(assembled(waiting_loop(edit rng)), settings, [15_000])
   events = events_in(recording.log)
   others = events.count(event => event.action != :input(:serial, 0))
 

@@ -5,6 +5,10 @@ import ./event_log { Event, is_in_order }
 import ./machine { Position, is_later }
 
 pub const max_pass_size = 16
+const max_count = 65_535
+
+// This many reads take more bytes than a repeat's own numbers ever do, and about as long to handle.
+const min_saved = 4
 
 // With this much room left, no count of passes can overflow the count of branches.
 const max_first_branch = Int.max_value() - (1 << 48)
@@ -46,6 +50,33 @@ pub inline fn Repeat.get(self, index: u16) -> Event {
 }
 
 pub fn Repeat.last(self) -> Event { @get(@count - 1) }
+
+// Finds a repeat that stands for the first of these reads, if there's one that's worth having.
+pub fn find(reads: [Event]) -> Repeat? {
+  proved require reads.size <= max_count and is_in_order(reads)
+  claim if result is some(repeat) { repeat.reads_from(0).is_prefix_of(reads) }
+
+  for pass_size in 1..=min(max_pass_size, reads.size - min_saved) {
+    span = try u32.of(reads[pass_size].position.branches - reads[0].position.branches)
+    var count = pass_size
+    while count < reads.size and follows(reads[count], reads[count - pass_size], span) {
+      count += 1
+    }
+
+    // A short one may be only part of a longer pass.
+    if count == reads.size or count > pass_size + max_pass_size {
+      return Repeat.of(copy reads[..pass_size], span, u16(count))
+    }
+  }
+
+  none
+}
+
+inline fn follows(later: Event, earlier: Event, span: u32) -> Bool {
+  later.position.branches - earlier.position.branches == span
+    and later.position.address == earlier.position.address
+    and later.action == earlier.action
+}
 
 inline fn delayed(event: Event, branches: Int) -> Event {
   position = Position { ..event.position, branches: event.position.branches + branches }

@@ -95,12 +95,52 @@ pub spec fn is_in_order(events: [Event]) -> Bool {
   }
 }
 
-spec fn log_bytes(fingerprint: u32, events: [Event]) -> [u8] {
-  body = header(fingerprint) + events_bytes(events, 0)
-  if is_finished(events) { body + word_bytes(crc.crc32_of(0, body)) } else { body }
+// How the writer chose to encode one event, or a series of reads.
+type Entry = event(Event) | repeat(Repeat)
+
+spec fn Entry.events(self) -> [Event] {
+  claim not result.is_empty()
+
+  match self {
+    :event(event) => [event]
+    :repeat(repeat) => repeat.reads_from(0)
+  }
+}
+
+spec fn events_of(entries: [Entry]) -> [Event] {
+  claim result.is_empty() == entries.is_empty()
+
+  first = entries.first() else return []
+  first.events() + events_of(entries[1..])
+}
+
+spec fn branches_after(entries: [Entry], earlier_branches: Int) -> Int {
+  if entries.is_empty() { earlier_branches } else { last_position(events_of(entries)).branches }
+}
+
+spec fn log_bytes(fingerprint: u32, entries: [Entry]) -> [u8] {
+  body = header(fingerprint) + entries_bytes(entries, 0)
+  if is_finished(events_of(entries)) { body + word_bytes(crc.crc32_of(0, body)) } else { body }
 }
 
 spec fn header(fingerprint: u32) -> [u8] { magic.bytes + [version] + word_bytes(fingerprint) }
+
+spec fn entries_bytes(entries: [Entry], earlier_branches: Int) -> [u8] {
+  first = entries.first() else return []
+  bytes = match first {
+    :event(event) => event_bytes(event, earlier_branches)
+    :repeat(repeat) => repeat_bytes(repeat, earlier_branches)
+  }
+
+  bytes + entries_bytes(entries[1..], last_position(first.events()).branches)
+}
+
+spec fn repeat_bytes(repeat: Repeat, earlier_branches: Int) -> [u8] {
+  [u8(repeat_tag + repeat.first_pass.size - 1)]
+    + leb128.encoding(repeat.count)
+    + leb128.encoding(repeat.span)
+    + events_bytes(repeat.first_pass, earlier_branches)
+}
 
 spec fn events_bytes(events: [Event], earlier_branches: Int) -> [u8] {
   first = events.first() else return []
@@ -130,35 +170,44 @@ spec fn word_bytes(word: u32) -> [u8] {
   [u8.wrap(word), u8.wrap(word >> 8), u8.wrap(word >> 16), u8.wrap(word >> 24)]
 }
 
-proof fn appends(events: [Event], event: Event, earlier_branches: Int) {
-  claim events_bytes(events + [event], earlier_branches)
-    == events_bytes(events, earlier_branches) + event_bytes(
-      event,
-      if events.is_empty() { earlier_branches } else { last_position(events).branches },
-    )
+proof fn appends(entries: [Entry], more: [Entry], earlier_branches: Int) {
+  claim events_of(entries + more) == events_of(entries) + events_of(more)
+  claim entries_bytes(entries + more, earlier_branches)
+    == entries_bytes(entries, earlier_branches)
+      + entries_bytes(more, branches_after(entries, earlier_branches))
 
-  if events.first() is some(first) { appends(events[1..], event, first.position.branches) }
+  if entries.first() is some(first) {
+    appends(entries[1..], more, last_position(first.events()).branches)
+  }
 }
 
 // ## What's written is read back
 
-proof fn events_read_back(input: cursor.Cursor, events: [Event], previous: Position) {
+proof fn entries_read_back(input: cursor.Cursor, entries: [Entry], previous: Position) {
+  spec events = events_of(entries)
+
   require is_in_order(events), is_finished(events), not is_later(previous, events[0].position)
-  require input.rest == events_bytes(events, previous.branches)
-  decreases events.size
+  require input.rest == entries_bytes(entries, previous.branches)
+  decreases entries.size
+
   claim is_whole(input, previous) and events_from(input, previous.branches) == events
 
-  first = events[0]
-  if events.size > 1 and first_event(input, previous.branches) is some((_, rest)) {
-    events_read_back(rest, events[1..], first.position)
+  match entries[0] {
+    :event(event) => if entries.size > 1
+        and first_event(input, previous.branches) is some((_, rest)) {
+      entries_read_back(rest, entries[1..], event.position)
+    }
+    :repeat(repeat) => if first_repeat(input, previous.branches) is some((_, rest)) {
+      entries_read_back(rest, entries[1..], repeat.last().position)
+    }
   }
 }
 
-proof fn log_reads_back(bytes: [u8], fingerprint: u32, events: [Event]) {
-  require bytes == log_bytes(fingerprint, events), bytes.size <= max_size
-  require is_in_order(events), is_finished(events)
-  claim is_log(bytes) and events_in(bytes) == events
+proof fn log_reads_back(bytes: [u8], fingerprint: u32, entries: [Entry]) {
+  require bytes == log_bytes(fingerprint, entries), bytes.size <= max_size
+  require is_in_order(events_of(entries)), is_finished(events_of(entries))
+  claim is_log(bytes) and events_in(bytes) == events_of(entries)
 
   end = bytes.size - trailer_size
-  events_read_back(cursor.new(bytes[header_size..end]), events, start)
+  entries_read_back(cursor.new(bytes[header_size..end]), entries, start)
 }
