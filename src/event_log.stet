@@ -324,18 +324,52 @@ inline fn is_at_repeat(input: cursor.Cursor) -> Bool {
 fn read_repeat(edit input: cursor.Cursor, earlier_branches: BranchCount) -> Repeat {
   claim never panics
   claim if succeeds { input.rest.size < old input.rest.size }
+  claim every repeat: Repeat {
+    if earlier_branches <= repeat.first_pass[0].position.branches
+        and (old input.rest).starts_with(repeat_bytes(repeat, earlier_branches)) {
+      succeeds
+        and identical(result, repeat)
+        and old input.rest == repeat_bytes(repeat, earlier_branches) + input.rest
+    }
+  }
 
   pass_size = input.u8() % 16 + 1
   count = u16.of(input.varint()) else fail Unreadable.malformed
   span = u32.of(input.varint()) else fail Unreadable.malformed
-  var first_pass = List<Event>(), branches = earlier_branches
-  for _ in 0..pass_size {
-    read = read_event(edit input, branches)
-    branches = read.position.branches
-    first_pass.push(read)
+  first_pass = read_events(edit input, pass_size, earlier_branches)
+  Repeat.of(first_pass, span, count) else fail Unreadable.malformed
+}
+
+fn read_events(edit input: cursor.Cursor, count: u8, earlier_branches: BranchCount) -> List<Event> {
+  claim never panics
+  claim if succeeds { input.rest.size <= old input.rest.size }
+  claim every wanted: List<Event> {
+    if wanted.size == count and starts_with_events(old input.rest, wanted, earlier_branches) {
+      succeeds
+        and result == wanted
+        and old input.rest == events_bytes(wanted, earlier_branches) + input.rest
+    }
   }
 
-  Repeat.of(first_pass, span, count) else fail Unreadable.malformed
+  var events = List<Event>(), branches = earlier_branches
+  while events.size < count {
+    invariant events.size <= count and input.rest.size <= old input.rest.size
+    invariant every wanted: List<Event> {
+      if wanted.size == count and starts_with_events(old input.rest, wanted, earlier_branches) {
+        left = wanted[events.size..]
+        events == wanted[..events.size]
+          and starts_with_events(input.rest, left, branches)
+          and input.rest[events_bytes(left, branches).size..]
+            == (old input.rest)[events_bytes(wanted, earlier_branches).size..]
+      }
+    }
+
+    event = read_event(edit input, branches)
+    branches = event.position.branches
+    events.push(event)
+  }
+
+  events
 }
 
 inline fn read_event(edit input: cursor.Cursor, earlier_branches: BranchCount) -> Event {

@@ -2,6 +2,7 @@
 must only panic explicitly
 
 import ./event_log { Event, Events, Log }
+import ./history { after_action }
 import ./machine { Ending, Machine }
 import ./memory { WordAddress }
 import ./moments { State, agrees, moment, past_checkpoints }
@@ -131,6 +132,21 @@ fn Upcoming.advance(edit self) {
 }
 
 fn Upcoming.perform(edit self, edit machine: Machine, program: Program) -> End? {
+  proved require not agrees(@event, machine)
+
+  spec event = old @event
+  spec is_step =
+    (old machine).position == event.position and event.action is :input(_, _) | :interrupt(_)
+  spec next = after_action(old machine, program, event.action)
+  claim if result is none {
+    is_step
+      and identical(next, some(machine))
+      and @all == old @all
+      and @index() == (old self).index() + 1
+  } else {
+    (not is_step or next is none) and identical(self, old self) and identical(machine, old machine)
+  }
+
   if machine.position != @event.position { return :departed(:went_past) }
   replayer.perform(edit machine, program, @event.action) catch reason { return :departed(reason) }
   if @event.action is :finish(ending, _) { return :finished(ending) }

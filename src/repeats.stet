@@ -2,7 +2,7 @@
 must only panic explicitly
 
 import ./event_log { Event, is_in_order }
-import ./machine { Position, is_later }
+import ./machine { Position, distance, is_later }
 
 pub const max_pass_size = 16
 const max_count = 65_535
@@ -60,12 +60,19 @@ pub fn find(reads: [Event]) -> Repeat? {
     span = try u32.of(reads[pass_size].position.branches - reads[0].position.branches)
     var count = pass_size
     while count < reads.size and follows(reads[count], reads[count - pass_size], span) {
+      invariant pass_size <= count <= reads.size and has_period(reads[..count], pass_size, span)
+
       count += 1
     }
 
     // A short one may be only part of a longer pass.
     if count == reads.size or count > pass_size + max_pass_size {
-      return Repeat.of(copy reads[..pass_size], span, u16(count))
+      repeat = try Repeat.of(copy reads[..pass_size], span, u16(count))
+      prove every index in 0..count { repeat.get(u16(index)) == reads[index] } by {
+        gives_read(repeat, reads[..count], u16(index))
+      }
+
+      return repeat
     }
   }
 
@@ -91,10 +98,7 @@ pub spec fn is_repeatable(first_pass: [Event], span: u32, count: u16) -> Bool {
       read.action is :input(_, _) and read.position.branches <= max_first_branch
     })
     and is_in_order(first_pass)
-    and not is_later(
-      first_pass[first_pass.size - 1].position,
-      delayed(first_pass[0], span).position,
-    )
+    and distance(first_pass[0].position, first_pass[first_pass.size - 1].position) <= span * 65_536
 }
 
 // The reads from that one on.
@@ -104,4 +108,51 @@ pub spec fn Repeat.reads_from(self, from: Size) -> [Event] {
   claim every index in 0..result.size { result[index] == @get(u16(from + index)) }
 
   if from >= @count { [] } else { [@get(u16(from))] + @reads_from(from + 1) }
+}
+
+spec fn has_period(reads: [Event], pass_size: Int, span: u32) -> Bool {
+  every index in max(pass_size, 0)..reads.size {
+    pass_size >= 1 and follows(reads[index], reads[index - pass_size], span)
+  }
+}
+
+proof fn gives_read(repeat: Repeat, reads: [Event], index: u16) {
+  spec pass_size = repeat.first_pass.size
+
+  require repeat.first_pass.is_prefix_of(reads), has_period(reads, pass_size, repeat.span)
+  require index < reads.size
+  decreases index
+
+  claim repeat.get(index) == reads[index]
+
+  if index >= pass_size {
+    gives_read(repeat, reads, u16(index - pass_size))
+    prove index % pass_size == (index - pass_size) % pass_size
+    prove index / pass_size == (index - pass_size) / pass_size + 1
+    prove follows(reads[index], reads[index - pass_size], repeat.span)
+  }
+}
+
+pub proof fn is_always_in_order(repeat: Repeat) {
+  claim is_in_order(repeat.reads_from(0))
+
+  prove every index in 1..repeat.count {
+    not is_later(repeat.get(u16(index - 1)).position, repeat.get(u16(index)).position)
+  } by {
+    comes_next(repeat, u16(index))
+  }
+}
+
+proof fn comes_next(repeat: Repeat, index: u16) {
+  require index >= 1
+  claim not is_later(repeat.get(index - 1).position, repeat.get(index).position)
+
+  spec pass_size = repeat.first_pass.size
+  if index % pass_size == 0 {
+    prove (index - 1) % pass_size == pass_size - 1
+    prove index / pass_size == (index - 1) / pass_size + 1
+  } else {
+    prove (index - 1) % pass_size == index % pass_size - 1
+    prove index / pass_size == (index - 1) / pass_size
+  }
 }

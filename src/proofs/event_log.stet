@@ -78,6 +78,32 @@ fn first_repeat(input: cursor.Cursor, earlier_branches: BranchCount) -> (Repeat,
   (repeat, after)
 }
 
+// A log's events are in order and stop at the run's end, even once its repeats are written out.
+pub proof fn is_read_in_order(bytes: [u8]) {
+  require is_log(bytes)
+  claim is_in_order(events_in(bytes)) and is_finished(events_in(bytes))
+
+  rest_is_in_order(cursor.new(bytes[header_size..bytes.size - trailer_size]), start)
+}
+
+proof fn rest_is_in_order(input: cursor.Cursor, previous: Position) {
+  require is_whole(input, previous)
+  decreases input.rest.size
+
+  spec events = events_from(input, previous.branches)
+  claim is_in_order(events) and is_finished(events) and not is_later(previous, events[0].position)
+
+  if is_at_repeat(input) {
+    if first_repeat(input, previous.branches) is some((repeat, rest)) {
+      repeats.is_always_in_order(repeat)
+      rest_is_in_order(rest, repeat.last().position)
+    }
+  } else if first_event(input, previous.branches) is some((event, rest))
+      and event.action is not :finish(_, _) {
+    rest_is_in_order(rest, event.position)
+  }
+}
+
 // ## What's written
 
 pub spec fn is_finished(events: [Event]) -> Bool {
@@ -145,6 +171,12 @@ spec fn repeat_bytes(repeat: Repeat, earlier_branches: Int) -> [u8] {
 spec fn events_bytes(events: [Event], earlier_branches: Int) -> [u8] {
   first = events.first() else return []
   event_bytes(first, earlier_branches) + events_bytes(events[1..], first.position.branches)
+}
+
+spec fn starts_with_events(bytes: [u8], events: [Event], earlier_branches: Int) -> Bool {
+  is_in_order(events)
+    and (events.is_empty() or earlier_branches <= events[0].position.branches)
+    and bytes.starts_with(events_bytes(events, earlier_branches))
 }
 
 spec fn event_bytes(event: Event, earlier_branches: Int) -> [u8] {
