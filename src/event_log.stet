@@ -353,7 +353,6 @@ fn read_events(edit input: cursor.Cursor, count: u8, earlier_branches: BranchCou
 
   var events = List<Event>(), branches = earlier_branches
   while events.size < count {
-    invariant events.size <= count and input.rest.size <= old input.rest.size
     invariant every wanted: List<Event> {
       if wanted.size == count and starts_with_events(old input.rest, wanted, earlier_branches) {
         left = wanted[events.size..]

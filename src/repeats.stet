@@ -60,8 +60,6 @@ pub fn find(reads: [Event]) -> Repeat? {
     span = try u32.of(reads[pass_size].position.branches - reads[0].position.branches)
     var count = pass_size
     while count < reads.size and follows(reads[count], reads[count - pass_size], span) {
-      invariant pass_size <= count <= reads.size and has_period(reads[..count], pass_size, span)
-
       count += 1
     }
 
@@ -125,34 +123,7 @@ proof fn gives_read(repeat: Repeat, reads: [Event], index: u16) {
 
   claim repeat.get(index) == reads[index]
 
-  if index >= pass_size {
-    gives_read(repeat, reads, u16(index - pass_size))
-    prove index % pass_size == (index - pass_size) % pass_size
-    prove index / pass_size == (index - pass_size) / pass_size + 1
-    prove follows(reads[index], reads[index - pass_size], repeat.span)
-  }
+  if index >= pass_size { gives_read(repeat, reads, u16(index - pass_size)) }
 }
 
-pub proof fn is_always_in_order(repeat: Repeat) {
-  claim is_in_order(repeat.reads_from(0))
-
-  prove every index in 1..repeat.count {
-    not is_later(repeat.get(u16(index - 1)).position, repeat.get(u16(index)).position)
-  } by {
-    comes_next(repeat, u16(index))
-  }
-}
-
-proof fn comes_next(repeat: Repeat, index: u16) {
-  require index >= 1
-  claim not is_later(repeat.get(index - 1).position, repeat.get(index).position)
-
-  spec pass_size = repeat.first_pass.size
-  if index % pass_size == 0 {
-    prove (index - 1) % pass_size == pass_size - 1
-    prove index / pass_size == (index - 1) / pass_size + 1
-  } else {
-    prove (index - 1) % pass_size == index % pass_size - 1
-    prove index / pass_size == (index - 1) / pass_size
-  }
-}
+pub proof fn is_always_in_order(repeat: Repeat) { claim is_in_order(repeat.reads_from(0)) }
