@@ -32,3 +32,20 @@ done
 
 check 'mov sp, 100 / again: call f / jump again / f: ret' 100 11999
 check '.on timer, tick / enable / again: jump again / tick: resume' 0 9999 '--timer-period 3'
+
+# A long search still finds the one word of a buffer that a copy changes, both ways.
+tr / '\n' > p.asm <<'END'
+mov r5, 10000/again: mov r1, 8000/mov r2, 0/mov r3, 4000/copy r1, r2, r3/sub r5, 1/bne r5, 0, again
+mov r5, 7/store r5, [102]/mov r1, 4900/mov r2, 0/mov r3, 104/copy r1, r2, r3/halt
+END
+"$PROGRAM" record p.asm p.log --seed 1 2> /dev/null
+{ seq -f 'watch [%g]' 5000 5255; printf 'continue\ncontinue\nreverse\nreverse\n'; } |
+  "$PROGRAM" debug p.asm p.log > answers
+cmp answers - <<'END'
+branch 40000101, address 12 (line 13): copy r1, r2, r3
+  [5002]: 0 -> 7
+branch 40000102, address 13 (line 14): the program halted
+branch 40000101, address 12 (line 13): copy r1, r2, r3
+  [5002]: 0 -> 7
+branch 0, address 0 (line 1): mov r5, 10000
+END
