@@ -37,6 +37,8 @@ const repeat_tag: u8 = 0x50
 
 // A longer wait is written as several repeats, so that the reads that are held stay in the cache.
 const max_held = 4096
+const long_hold = 64
+const min_read_size = 4
 
 // How every log begins. A program can begin with the magic, but not with the version after it.
 pub const signature: List<u8> = concat([magic, [version]])
@@ -62,6 +64,7 @@ pub type Writer {
   branches: BranchCount = 0,  // at the last event that has been encoded
   held: List<Event> = [],     // the reads since then, which all got the same as the one before
   last_read: (Device, u32) = (:serial, 0),
+  reads_to_pass: u16 = 0,  // that won't be held, since the last to be held had no pattern
   crc_of_taken: u32 = 0,
   fingerprint: ProofOnly<u32>,
   entries: ProofOnly<List<Entry>> = proof_only([]),
@@ -90,8 +93,9 @@ pub inline fn Writer.add(edit self, event: Event) {
 
   var is_waiting = false
   if event.action is :input(device, value) {
-    is_waiting = (device, value) == @last_read
+    is_waiting = @reads_to_pass == 0 and (device, value) == @last_read
     @last_read = (device, value)
+    if @reads_to_pass > 0 { @reads_to_pass -= 1 }
   }
 
   if not @held.is_empty() and (not is_waiting or @held.size == max_held) { @encode_held() }
@@ -112,7 +116,14 @@ fn Writer.encode_held(edit self) {
   proved require not @held.is_empty()
   claim @held.is_empty() and @events == old @events and @taken == old @taken
 
+  earlier_size = @pending.size
   added = put_reads(edit @pending, @held, @branches)
+
+  // Holding reads takes time, which is wasted on a loop that has no pattern.
+  if @held.size >= long_hold and @pending.size - earlier_size >= @held.size * min_read_size {
+    @reads_to_pass = u16(4 * @held.size)
+  }
+
   proof appends(@entries, added, 0)
   @entries = proof_only(@entries + added)
   @branches = @held[@held.size - 1].position.branches

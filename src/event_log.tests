@@ -220,3 +220,15 @@ test "that holds for the longest waits, the longest gaps and the last branches" 
   reads = List.filled_by(count, index => at(first + index * gap, 0, :input(:serial, 0)))
   check_reads_back(reads + [at(Int.max_value(), 1, :finish(none, sums))])
 }
+
+test "a wait is still short after reads that had no pattern" (seed: Int) {
+  var rng = random.new(seed), events = List<Event>(), branches = 0
+  for index in 0..10_000 {
+    branches += if index < 100 { rng.between(1, 100) } else { 1 }
+    events.push(at(branches, 0, if index == 100 { :interrupt(:timer) } else { :input(:serial, 0) }))
+  }
+
+  events.push(at(branches, 1, :finish(none, sums)))
+  check_reads_back(events)
+  expect written(events).size <= 2100
+}

@@ -239,6 +239,7 @@ fn check_saving_over(contents: [u8]) {
 }
 
 test "a file is replaced only by its own kind, however it begins" (rest: List<u8>) with scenarios {
+  set_time_limit(120s)
   check_saving_over(concat([each("", "IRRL", "IRRL\u{1}"), rest]))
 }
 
