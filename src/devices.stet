@@ -1,4 +1,6 @@
 // The noisy world outside the machine. Only a recording has one.
+part proofs/devices
+
 import random
 import ./program { Device, Line }
 
@@ -77,13 +79,4 @@ pub fn Devices.read(edit self, device: Device) -> u32 {
     :serial => replace(edit @received_byte, 0)
     :noise => u32.wrap(@rng.next())
   }
-}
-
-// The rest of this file is only for the proofs.
-
-pub spec fn Devices.is_waiting(self, line: Line) -> Bool { @is_raised[Int(line)] }
-
-// Whether the line will be raised once that many cycles have passed, if it isn't acknowledged.
-pub spec fn Devices.is_waiting_after(self, line: Line, cycles: Int) -> Bool {
-  @is_waiting(line) or @next_due[Int(line)] <= @now + cycles
 }

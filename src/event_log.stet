@@ -264,17 +264,6 @@ pub fn parse(bytes: [u8]) -> Log fails Unreadable {
   Log { fingerprint: bytes.load_le32(magic.size + 1), encoded_events }
 }
 
-// The header, the trailer and the events are all covered, in a log of any length.
-pub proof fn changed_byte_is_refused(bytes: [u8], at: Int, byte: u8) {
-  require is_log(bytes), 0 <= at < bytes.size, byte != bytes[at]
-  claim not is_log(bytes.with_item_at(at, byte))
-
-  end = bytes.size - trailer_size
-
-  // Either the checksum's input changes, or the stored checksum does, and never both.
-  if at < end { crc.crc32_shows_change(0, bytes[..end], at, byte) }
-}
-
 pub type Events {
   input: cursor.Cursor,
   branches: BranchCount = 0,  // at the last event before `input`

@@ -1,12 +1,14 @@
 // A replay that's paused at a moment, and goes on one step at a time. A copy of it is a snapshot.
 must only panic explicitly
 
+part proofs/playhead
+
 import ./event_log { Event, Events, Log }
-import ./history { after_action }
 import ./machine { Ending, Machine }
 import ./memory { WordAddress }
-import ./moments { State, agrees, moment, past_checkpoints }
 import ./program { Line, Program }
+import ./proofs/history { after_action }
+import ./proofs/moments { State, agrees, moment, past_checkpoints }
 import ./replayer { Reason }
 import ./stops { Stops }
 
@@ -168,15 +170,3 @@ fn Upcoming.pass_checkpoints(edit self, machine: Machine) {
     @advance()
   }
 }
-
-// The rest of this file is only for the proofs.
-
-spec fn Upcoming.index(self) -> Int { @all.size - @later.remaining().size - 1 }
-
-pub spec fn Playhead.events(self) -> [Event] { @upcoming.all }
-
-pub spec fn Playhead.is_same_run(self, other: Playhead) -> Bool {
-  identical(@program, other.program) and @events() == other.events()
-}
-
-pub spec fn Playhead.is_last(self) -> Bool { moment(@program, @events(), @steps + 1) is none }

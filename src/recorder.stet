@@ -1,9 +1,11 @@
 // Runs a program against the devices, and logs all that they do to it.
+part proofs/recorder
+
 import ./devices { Devices, Period }
 import ./event_log { Action, Event, is_finished, last_position }
-import ./history { adds_action, adds_steps, after_events, is_history }
 import ./machine { Ending, Exit, Machine, after_steps, ends_with, is_later }
 import ./program { Device, Line, Program }
+import ./proofs/history { adds_action, adds_steps, after_events, is_history }
 
 pub type Interval = Int where it >= 1
 
@@ -154,15 +156,3 @@ fn Recorder.deliver_input(edit self, device: Device) {
 }
 
 fn Recorder.event(self, action: Action) -> Event { Event { position: @machine.position, action } }
-
-// The rest of this file is only for the proofs.
-
-spec fn Recorder.has_allowed_interrupt(self) -> Bool {
-  any line: Line {
-    @devices.is_waiting(line) and allows(@machine, @program, line)
-  }
-}
-
-spec fn allows(machine: Machine, program: Program, line: Line) -> Bool {
-  machine.is_enabled and machine.interrupted_at is none and program.handlers[Int(line)] is not none
-}

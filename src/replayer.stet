@@ -1,13 +1,17 @@
 // Runs a program with a log in place of the devices.
 must only panic explicitly
 
+part proofs/replayer
+
 import ./event_log { Action, Event, Log }
-import ./history { adds_event, after_event, after_events, after_trying, can_happen, final_state }
 import ./machine {
   BranchCount, Checksums, Ending, Machine, Position, can_branch, distance, ends_with, is_later,
   leads_on, leads_to, state_at, towards,
 }
 import ./program { Device, Line, Program }
+import ./proofs/history {
+  adds_event, after_event, after_events, after_trying, can_happen, final_state,
+}
 
 // How a program can turn out not to be doing what the log's next event says.
 pub type Reason =
@@ -143,47 +147,6 @@ pub fn replay<E>(
   }
 
   panic("a parsed log ends with a finish")
-}
-
-spec fn is_true_of(reason: Reason, event: Event, machine: Machine, program: Program) -> Bool {
-  is_there = machine.position == event.position
-  is_short = is_later(event.position, machine.position)
-  wanted = machine.wanted_input(program.code)
-  match reason {
-    :unlogged_input(device) => {
-      is_logged = event.action is :input(logged, _) and logged == device
-      wanted == device and (is_short or (is_there and not is_logged))
-    }
-    :ended(ending) => {
-      is_other = event.action is :finish(some(logged), _) and logged != ending
-      (is_short or (is_there and is_other))
-        and if can_branch(machine) { ends_with(machine, program.code, ending) }
-    }
-    :went_past => is_later(machine.position, event.position)
-    :no_input => is_there and event.action is :input(_, _) and wanted is none
-    :no_handler => {
-      is_there and event.action is :interrupt(line) and program.handlers[Int(line)] is none
-    }
-    :masked => is_there and event.action is :interrupt(_) and not machine.accepts_interrupts()
-    :state_differs(logged, found) => {
-      is_there
-        and event.action is :checkpoint(sums) | :finish(_, sums)
-        and logged == sums
-        and found == machine.checksums()
-        and found != logged
-    }
-    :kept_running => {
-      is_there
-        and event.action is :finish(some(_), _)
-        and every ending: Ending { not ends_with(machine, program.code, ending) }
-    }
-  }
-}
-
-// Where the last checkpoint is, among that many of the first events.
-spec fn last_checkpoint(events: [Event], count: Int) -> Position? {
-  event = try events.get(count - 1)
-  if event.action is :checkpoint(_) { event.position } else { last_checkpoint(events, count - 1) }
 }
 
 // Runs up to the event, and makes it happen, or else returns why it can't. The next

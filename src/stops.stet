@@ -1,11 +1,13 @@
 // The breaks and watches, which decide where `continue` and `reverse` stop.
 must only panic explicitly
 
+part proofs/stops
+
 import ./event_log { Event }
 import ./machine { Machine, stepped }
 import ./memory { WordAddress }
-import ./moments { moment }
 import ./program { Address, Code, Program }
+import ./proofs/moments { moment }
 import ./things { Named, Thing }
 
 // Whether an instruction may be a stop: never, only if it changes a watched word, or in any case.
@@ -102,38 +104,4 @@ pub inline fn Stops.word_to_change(self, machine: Machine, code: Code) -> WordAd
 
   word = try machine.word_to_change(code)
   if @watched_words[word] { word } else { none }
-}
-
-// The rest of this file is only for the proofs.
-
-// Whether the moment after that many steps is a stop. The last one isn't counted, as it has no
-// step.
-pub spec fn Stops.is_stop(self, program: Program, events: [Event], steps: Int) -> Bool {
-  moment(program, events, steps) is some(here)
-    and moment(program, events, steps + 1) is some(next)
-    and @is_stop_between(here.machine, next.machine)
-}
-
-pub spec fn Stops.is_watched(self, thing: Thing) -> Bool {
-  any watched in @watches { watched.thing == thing }
-}
-
-pub spec fn Stops.is_stop_between(self, here: Machine, next: Machine) -> Bool {
-  @breaks.has(here.position.address) or @is_changed(here, next)
-}
-
-pub spec fn Stops.is_changed(self, here: Machine, next: Machine) -> Bool {
-  any watched in @watches { watched.thing.value_in(here) != watched.thing.value_in(next) }
-}
-
-// Whether the watches were set with this code.
-pub spec fn Stops.is_for(self, code: Code) -> Bool {
-  every watched in @watches {
-    every address in 0..code.size {
-      if watched.thing.may_be_changed_by(code[address]) {
-        @suspicions[address] == :suspect
-          or (@suspicions[address] == :writer and watched.thing is :word(_))
-      }
-    }
-  }
 }

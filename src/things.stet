@@ -1,6 +1,8 @@
 // The parts of a moment's state that the debugger can print and watch.
 must only panic explicitly
 
+part proofs/things
+
 import ./machine { Machine, stepped }
 import ./memory { WordAddress }
 import ./playhead { Playhead }
@@ -50,22 +52,4 @@ pub fn Thing.may_be_changed_by(self, instruction: Instruction) -> Bool {
 fn interrupts_in(machine: Machine) -> Interrupts {
   if machine.interrupted_at is not none { return :in_handler }
   if machine.is_enabled { :enabled } else { :masked }
-}
-
-// The rest of this file is only for the proofs.
-
-pub spec fn Thing.value_in(self, machine: Machine) -> Int {
-  match self {
-    :register(register) => machine.registers[register]
-    :word(address) => machine.memory.words[address]
-    :output => machine.printed.size
-    :interrupts => Int(interrupts_in(machine))
-  }
-}
-
-pub proof fn is_unchanged(thing: Thing, machine: Machine, code: Code) {
-  require machine.position.address < code.size
-  claim if not thing.may_be_changed_by(code[machine.position.address]) {
-    thing.value_in(stepped(machine, code)) == thing.value_in(machine)
-  }
 }

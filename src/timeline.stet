@@ -1,11 +1,13 @@
 // Moves among the moments of a replay, in either direction.
 must only panic explicitly
 
+part proofs/timeline
+
 import ./machine { Position, is_later }
 import ./memory { WordAddress }
-import ./moments { is_in_order, moment }
 import ./playhead { Playhead }
 import ./program { Address }
+import ./proofs/moments { is_in_order, moment }
 import ./snapshots { Limits, Snapshots }
 import ./stops { Stops }
 import ./things { Named, Thing }
@@ -223,24 +225,4 @@ fn Timeline.seek(edit self, steps: Size) {
   nearest = @snapshots.latest(kept => kept.steps <= steps)
   if not (nearest.steps <= @here.steps <= steps) { @here = nearest }
   while @here.steps < steps and @snapshots.step(edit @here) is none {}
-}
-
-// The rest of this file is only for the proofs.
-
-spec fn Timeline.is_stop(self, steps: Int) -> Bool {
-  @stops.is_stop(@here.program, @here.events(), steps)
-}
-
-spec fn Timeline.has_only_moved(self, earlier: Timeline) -> Bool {
-  @here.is_same_run(earlier.here) and identical(@stops, earlier.stops)
-}
-
-spec fn Stretch.is_true_of(self, stops: Stops, run: Playhead) -> Bool {
-  (every index in 1..@found.size { @found[index - 1] < @found[index] })
-    and (every steps in @found {
-      @start <= steps < @end and stops.is_stop(run.program, run.events(), steps)
-    })
-    and every steps in @start..@end {
-      if stops.is_stop(run.program, run.events(), steps) { @found.has(steps) }
-    }
 }

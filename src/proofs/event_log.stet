@@ -1,4 +1,4 @@
-// What a log's bytes mean, for the claims on its reader and its writer. None of this runs.
+// What a log's bytes mean, for the claims on its reader and its writer.
 part of event_log
 
 // The most bytes that a list can hold.
@@ -102,6 +102,17 @@ proof fn rest_is_in_order(input: cursor.Cursor, previous: Position) {
       and event.action is not :finish(_, _) {
     rest_is_in_order(rest, event.position)
   }
+}
+
+// The header, the trailer and the events are all covered, in a log of any length.
+pub proof fn changed_byte_is_refused(bytes: [u8], at: Int, byte: u8) {
+  require is_log(bytes), 0 <= at < bytes.size, byte != bytes[at]
+  claim not is_log(bytes.with_item_at(at, byte))
+
+  end = bytes.size - trailer_size
+
+  // Either the checksum's input changes, or the stored checksum does, and never both.
+  if at < end { crc.crc32_shows_change(0, bytes[..end], at, byte) }
 }
 
 // ## What's written

@@ -1,8 +1,8 @@
 // What a list of events says about a run. The recorder proves that its log leads to its machine,
-// and the replayer that it goes where a log leads. None of this runs.
-import ./event_log { Action, Event }
-import ./machine { Machine, ends_with, is_same_or_later, leads_to, state_at, towards }
-import ./program { Address, Code, Program }
+// and the replayer that it goes where a log leads.
+import ../event_log { Action, Event }
+import ../machine { Machine, ends_with, is_same_or_later, leads_to, state_at, towards }
+import ../program { Address, Code, Program }
 
 // The state that the events lead to, or none if one of them can't happen.
 pub spec fn after_events(start: Machine, program: Program, events: [Event]) -> Machine? {

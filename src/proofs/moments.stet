@@ -1,8 +1,8 @@
-// What the moments of a replay are, for the claims about the debugger. None of this runs.
-import ./event_log { Event }
+// What the moments of a replay are, for the claims about the debugger.
+import ../event_log { Event }
+import ../machine { Machine, is_later, stepped }
+import ../program { Program }
 import ./history { adds_action, adds_steps, after_action, final_state, is_history }
-import ./machine { Machine, is_later, stepped }
-import ./program { Program }
 
 // `followed` counts the events that have happened.
 pub spec data State { machine: Machine, followed: Int }

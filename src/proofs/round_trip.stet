@@ -1,11 +1,11 @@
-// The main promise, about the real recorder, log and replayer. The command doesn't call this.
-import ./event_log
-import ./machine { Ending, Machine, can_branch, ends_with, is_later }
+// The main promise, about the real recorder, log and replayer.
+import ../event_log
+import ../machine { Ending, Machine, can_branch, ends_with, is_later }
+import ../playhead { Playhead }
+import ../program { Program }
+import ../recorder { Recorder, Settings }
+import ../replayer
 import ./moments
-import ./playhead { Playhead }
-import ./program { Program }
-import ./recorder { Recorder, Settings }
-import ./replayer
 
 // Records for each of the numbers of cycles in turn, and replays the log's bytes.
 pub fn replays_exactly(program: Program, settings: Settings, slices: [Size]) -> ProofOnly<Bool> {

@@ -1,7 +1,7 @@
-// What a whole `copy` does, though the machine only ever takes one step of it. None of this runs.
-import ./machine { Machine, after_steps, ends_with }
-import ./memory { word_count }
-import ./program { Code }
+// What a whole `copy` does, though the machine only ever takes one step of it.
+import ../machine { Machine, after_steps, ends_with }
+import ../memory { word_count }
+import ../program { Code }
 
 // The words after that many passes of a loop that loads one, stores it, and adds 1 to each address.
 spec fn after_loop(words: [u32], to: u32, from: u32, passes: Int) -> [u32] {
