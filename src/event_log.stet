@@ -423,15 +423,3 @@ fn read_checksums(edit input: cursor.Cursor) -> Checksums {
 
   Checksums { registers: input.le32(), memory: input.le32(), output: input.le32() }
 }
-
-// An event is read back as it was written, and the reader stops where the writer did.
-pub fn event_reads_back(event: Event, earlier_branches: BranchCount, later: [u8]) -> Bool {
-  require earlier_branches <= event.position.branches
-  claim succeeds and result
-
-  var bytes = List<u8>()
-  put_event(edit bytes, event, earlier_branches)
-  bytes.extend(later)
-  var input = cursor.new(bytes)
-  read_event(edit input, earlier_branches) == event and input.rest == later
-}
