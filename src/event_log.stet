@@ -28,6 +28,7 @@ import leb128
 import ./machine { BranchCount, Checksums, Ending, Position, is_later }
 import ./program { Device, Line }
 import ./repeats { Repeat }
+import ./waits
 
 const magic = "IRRL"
 const version: u8 = 1

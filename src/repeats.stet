@@ -1,4 +1,5 @@
 // The reads of a loop that's waiting on a device, in a form that doesn't grow as the wait goes on.
+// waits.stet decides when to use one.
 must only panic explicitly
 
 part proofs/repeats
@@ -6,11 +7,8 @@ part proofs/repeats
 import ./event_log { Event, is_in_order }
 import ./machine { Position, distance, is_later }
 
+// The low four bits of its tag hold the size of a pass.
 pub const max_pass_size = 16
-const max_count = 65_535
-
-// This many reads take more bytes than a repeat's own numbers ever do, and about as long to handle.
-const min_saved = 4
 
 // With this much room left, no count of passes can overflow the count of branches.
 const max_first_branch = Int.max_value() - (1 << 48)
@@ -52,38 +50,6 @@ pub inline fn Repeat.get(self, index: u16) -> Event {
 }
 
 pub fn Repeat.last(self) -> Event { @get(@count - 1) }
-
-// Finds a repeat that stands for the first of these reads, if there's one that's worth having.
-pub fn find(reads: [Event]) -> Repeat? {
-  proved require reads.size <= max_count and is_in_order(reads)
-  claim if result is some(repeat) { repeat.reads_from(0).is_prefix_of(reads) }
-
-  for pass_size in 1..=min(max_pass_size, reads.size - min_saved) {
-    span = try u32.of(reads[pass_size].position.branches - reads[0].position.branches)
-    var count = pass_size
-    while count < reads.size and follows(reads[count], reads[count - pass_size], span) {
-      count += 1
-    }
-
-    // A short one may be only part of a longer pass.
-    if count == reads.size or count > pass_size + max_pass_size {
-      repeat = try Repeat.of(copy reads[..pass_size], span, u16(count))
-      prove every index in 0..count { repeat.get(u16(index)) == reads[index] } by {
-        gives_read(repeat, reads[..count], u16(index))
-      }
-
-      return repeat
-    }
-  }
-
-  none
-}
-
-inline fn follows(later: Event, earlier: Event, span: u32) -> Bool {
-  later.position.branches - earlier.position.branches == span
-    and later.position.address == earlier.position.address
-    and later.action == earlier.action
-}
 
 inline fn delayed(event: Event, branches: Int) -> Event {
   position = Position { ..event.position, branches: event.position.branches + branches }

@@ -1,18 +1,12 @@
 // Turns a recording's events into a log's bytes.
 part of event_log
 
-// A longer wait is written as several repeats, so that the reads that are held stay in the cache.
-const max_held = 4096
-const long_hold = 64
-const min_read_size = 4
-
 // Builds a log a piece at a time, so that a long one needn't be held in memory.
 pub type Writer {
   pending: List<u8>,
   branches: BranchCount = 0,  // at the last event that has been encoded
-  held: List<Event> = [],     // the reads since then, which all got the same as the one before
-  last_read: (Device, u32) = (:serial, 0),
-  reads_to_pass: u16 = 0,  // that won't be held, since the last to be held had no pattern
+  held: List<Event> = [],     // the reads since then, which may make repeats
+  detector: waits.Detector = waits.Detector.new(),
   crc_of_taken: u32 = 0,
   fingerprint: ProofOnly<u32>,
   entries: ProofOnly<List<Entry>> = proof_only([]),
@@ -22,7 +16,7 @@ pub type Writer {
   claim @taken + @pending == log_bytes(@fingerprint, @entries)
   claim @events == events_of(@entries) + @held and is_in_order(@events)
   claim @branches == last_position(events_of(@entries)).branches
-  claim @held.size <= max_held and every read in @held { read.action is :input(_, _) }
+  claim @held.size <= waits.max_held and every read in @held { read.action is :input(_, _) }
   claim @crc_of_taken == crc.crc32_of(0, @taken)
 
 pub fn Writer.new(fingerprint: u32) -> Writer {
@@ -39,14 +33,8 @@ pub inline fn Writer.add(edit self, event: Event) {
   proved require not is_finished(@events) and not is_later(last_position(@events), event.position)
   claim @events == old @events + [event] and @taken == old @taken
 
-  var is_waiting = false
-  if event.action is :input(device, value) {
-    is_waiting = @reads_to_pass == 0 and (device, value) == @last_read
-    @last_read = (device, value)
-    if @reads_to_pass > 0 { @reads_to_pass -= 1 }
-  }
-
-  if not @held.is_empty() and (not is_waiting or @held.size == max_held) { @encode_held() }
+  is_waiting = event.action is :input(device, value) and @detector.should_hold(device, value)
+  if not @held.is_empty() and (not is_waiting or @held.size == waits.max_held) { @encode_held() }
   @events = proof_only(@events + [event])
   if is_waiting {
     @held.push(event)
@@ -66,12 +54,7 @@ fn Writer.encode_held(edit self) {
 
   earlier_size = @pending.size
   added = put_reads(edit @pending, @held, @branches)
-
-  // Holding reads takes time, which is wasted on a loop that has no pattern.
-  if @held.size >= long_hold and @pending.size - earlier_size >= @held.size * min_read_size {
-    @reads_to_pass = u16(4 * @held.size)
-  }
-
+  @detector.note_written(@held.size, @pending.size - earlier_size)
   proof appends(@entries, added, 0)
   @entries = proof_only(@entries + added)
   @branches = @held[@held.size - 1].position.branches
@@ -100,7 +83,7 @@ fn put_reads(
   reads: [Event],
   earlier_branches: BranchCount,
 ) -> ProofOnly<List<Entry>> {
-  proved require reads.size <= max_held and is_in_order(reads)
+  proved require reads.size <= waits.max_held and is_in_order(reads)
   proved require every read in reads { earlier_branches <= read.position.branches }
   claim out == old out + entries_bytes(result, earlier_branches) and events_of(result) == reads
 
@@ -111,8 +94,7 @@ fn put_reads(
     invariant out == old out + entries_bytes(entries, earlier_branches)
     invariant branches == branches_after(entries, earlier_branches)
 
-    // Reads with no pattern are searched less and less often, which keeps them as quick to log.
-    if singles is 0 | 1 | 4 | 32 | 256 | 1024 and repeats.find(reads[done..]) is some(repeat) {
+    if waits.is_search_due(singles) and waits.find(reads[done..]) is some(repeat) {
       proof appends(entries, [:repeat(repeat)], earlier_branches)
       spec entries = entries + [:repeat(repeat)]
       put_repeat(edit out, repeat, branches)
