@@ -57,7 +57,7 @@ fn Debugger.view(self) -> View {
   end = next.step()
   what = if end is some(how) { messages.end_text(how) } else { @step_text() }
   var text = "{messages.place(here.machine.position, here.program)}: {what}\n"
-  for watched in @timeline.stops.watches {
+  for watched in @timeline.stops.watches.all {
     thing = watched.thing
     if thing.value(here) != thing.value(next) {
       text.add("  {watched.spelling}: {thing.value_text(here)} -> {thing.value_text(next)}\n")

@@ -4,12 +4,11 @@ must only panic explicitly
 part proofs/timeline
 
 import ./machine { Position, is_later }
-import ./memory { WordAddress }
 import ./playhead { Playhead }
 import ./program { Address }
 import ./proofs/moments { is_in_order, moment }
 import ./snapshots { Limits, Snapshots }
-import ./stops { Stops }
+import ./stops { Lookout, Stops }
 import ./things { Named, Thing }
 
 // The moments from `start` up to `end`, and the stops among them, all counted in steps.
@@ -32,7 +31,7 @@ pub fn Timeline.new(take first: Playhead, limits: Limits = Limits {}) -> Timelin
 }
 
 pub fn Timeline.clear_stops(edit self) {
-  claim identical(@here, old @here) and @stops.watches.is_empty() and @stops.breaks.is_empty()
+  claim identical(@here, old @here) and @stops.watches.all.is_empty() and @stops.breaks.is_empty()
 
   @stops = Stops.new()
   @searched = Stretch {}
@@ -41,7 +40,8 @@ pub fn Timeline.clear_stops(edit self) {
 pub fn Timeline.add_watch(edit self, take named: Named) {
   claim identical(@here, old @here) and @stops.breaks == old @stops.breaks
   claim every thing: Thing {
-    @stops.is_watched(thing) == (thing == named.thing or (old @stops).is_watched(thing))
+    @stops.watches.is_watched(thing)
+      == (thing == named.thing or (old @stops.watches).is_watched(thing))
   }
 
   @stops.add_watch(named, @here.program.code)
@@ -49,7 +49,7 @@ pub fn Timeline.add_watch(edit self, take named: Named) {
 }
 
 pub fn Timeline.add_break(edit self, address: Address) {
-  claim identical(@here, old @here) and @stops.watches == old @stops.watches
+  claim identical(@here, old @here) and identical(@stops.watches, old @stops.watches)
   claim every other: Address {
     @stops.breaks.has(other) == (other == address or (old @stops.breaks).has(other))
   }
@@ -173,43 +173,20 @@ fn pass_stop(edit scout: Playhead, edit snapshots: Snapshots, stops: Stops, end:
     none => scout.steps >= end or scout.is_last()
   }
 
-  values = stops.watched_others.map(thing => thing.value(scout))
+  var lookout = Lookout.new(stops, scout)
   while scout.steps < end {
     invariant old scout.steps <= scout.steps <= max(old scout.steps, end)
-    invariant not stops.is_changed(old scout.machine, scout.machine)
+    invariant identical(lookout.stops, stops) and lookout.has_values_of(scout.machine)
     invariant every passed in old scout.steps..scout.steps {
       not stops.is_stop(scout.program, scout.events(), passed)
     }
 
     scout.skip(stops, min(end - 1, snapshots.before_next(scout)))
     steps = scout.steps
-    is_break = stops.breaks.has(scout.machine.position.address)
-    word = stops.word_to_change(scout.machine, scout.program.code)
-    before = word.map(address => scout.machine.memory.words[address])
-    spec earlier = scout.machine
+    spec here = scout.machine
+    lookout.note(scout)
     if snapshots.step(edit scout) is not none { break }
-    if is_break { return steps }
-    prove every address: WordAddress {
-      if stops.is_watched(:word(address)) and word != address {
-        scout.machine.memory.words[address] == earlier.memory.words[address]
-      }
-    }
-
-    // The word may not have changed after all, as when an interrupt lands here.
-    if word is some(address) and scout.machine.memory.words[address] != before { return steps }
-    for index, thing in stops.watched_others {
-      if thing.value(scout) != values[index] { return steps }
-    }
-
-    prove every thing in stops.watched_others {
-      thing.value_in(scout.machine) == thing.value_in(old scout.machine)
-    }
-
-    prove every watched in stops.watches {
-      watched.thing.value_in(scout.machine) == watched.thing.value_in(earlier)
-    } by {
-      prove stops.is_watched(watched.thing)
-    }
+    if lookout.saw_stop(proof_only(here), scout) { return steps }
   }
 
   none
