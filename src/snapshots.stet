@@ -12,11 +12,10 @@ pub data Limits {
   interval: Count = 1 << 14,  // the steps between recent snapshots, which is a power of two
   recent: Count = 128,
   spread: Count = 1024,
-  stops: Count = 4096,  // that a search remembers
 }
 
 pub type Snapshots {
-  pub readonly limits: Limits,
+  limits: Limits,
   pub readonly first: Playhead,
   spread: List<Playhead> = [],         // evenly, over all of the run that has been seen
   recent: Map<Int, Playhead> = Map(),  // by slot, so that a short move back is quicker still

@@ -19,15 +19,21 @@ pub type Timeline {
   pub readonly stops: Stops = Stops.new(),
   snapshots: Snapshots,
   searched: Stretch = Stretch {},  // kept so that a series of `reverse`s searches each moment once
+  max_found: Size,                 // the most stops that `searched` remembers
 }
   claim @here.is_same_run(@snapshots.first) and @stops.is_for(@here.program.code)
   claim @searched.is_true_of(@stops, @snapshots.first)
 
-pub fn Timeline.new(take first: Playhead, limits: Limits = Limits {}) -> Timeline {
+// Tests use smaller limits.
+pub fn Timeline.new(
+  take first: Playhead,
+  limits: Limits = Limits {},
+  max_found: Size = 4096,
+) -> Timeline {
   proved require first.steps == 0
   claim result.here.is_same_run(first) and result.here.steps == 0
 
-  Timeline { here: first, snapshots: Snapshots.new(first, limits) }
+  Timeline { here: first, snapshots: Snapshots.new(first, limits), max_found }
 }
 
 pub fn Timeline.clear_stops(edit self) {
@@ -148,7 +154,7 @@ fn Timeline.search_before(edit self, end: Size) {
     invariant stretch.end == end and stretch.start < end and stretch.start <= scout.steps <= end
     invariant Stretch { ..stretch, end: scout.steps }.is_true_of(@stops, @snapshots.first)
 
-    if stretch.found.size >= @snapshots.limits.stops { stretch = Stretch { start: stop, end } }
+    if stretch.found.size >= @max_found { stretch = Stretch { start: stop, end } }
     stretch.found.push(stop)
   }
 

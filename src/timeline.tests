@@ -3,8 +3,10 @@ import ./event_log
 import ./helpers { random_run }
 import ./things { Named, Thing }
 
-// The snapshots are thinned out and replaced many times in a short run.
-const few = Limits { interval: 2, recent: 3, spread: 6, stops: 3 }
+// Its snapshots are thinned out and replaced many times in a short run, and it remembers few stops.
+fn cramped_timeline(first: Playhead) -> Timeline {
+  Timeline.new(first, Limits { interval: 2, recent: 3, spread: 6 }, max_found: 3)
+}
 
 // The slow model keeps every moment.
 fn every_moment(first: Playhead) -> List<Playhead> {
@@ -55,7 +57,7 @@ fn set_random_stops(
 test "continue and reverse each visit every stop, and nothing else" (seed: Int) {
   (program, log) = random_run(seed, 150)
   moments = every_moment(Playhead.new(program, event_log.parse(log)))
-  var timeline = Timeline.new(moments[0], few), rng = random.stream(seed, 2)
+  var timeline = cramped_timeline(moments[0]), rng = random.stream(seed, 2)
   for _ in 0..4 {
     is_stop = set_random_stops(edit timeline, edit rng, moments)
     for index in 1..moments.size {
@@ -75,7 +77,7 @@ test "continue and reverse each visit every stop, and nothing else" (seed: Int) 
 test "with many words watched, continue and reverse stop at each change to memory" (seed: Int) {
   (program, log) = random_run(seed, 150)
   moments = every_moment(Playhead.new(program, event_log.parse(log)))
-  var timeline = Timeline.new(moments[0], few)
+  var timeline = cramped_timeline(moments[0])
 
   // Most of the stores, copies and pushes go to these.
   words = List.filled_by(70, at => at) + List.filled_by(30, at => 990 + at)
@@ -106,7 +108,7 @@ test "any series of moves agrees with a list of every moment" (seed: Int) {
   (program, log) = random_run(seed, 150)
   moments = every_moment(Playhead.new(program, event_log.parse(log)))
   last = moments.size - 1
-  var timeline = Timeline.new(moments[0], few), index = 0, rng = random.stream(seed, 2)
+  var timeline = cramped_timeline(moments[0]), index = 0, rng = random.stream(seed, 2)
   var is_stop = set_random_stops(edit timeline, edit rng, moments)
   for _ in 0..60 {
     match rng.below(6) {
