@@ -10,8 +10,9 @@ import ./assembler
 import ./commands
 import ./debugger { Debugger }
 import ./devices
+import ./diagnostics { Refusal, say }
 import ./event_log
-import ./machine { Ending, Machine, ends_with }
+import ./machine { Ending, Machine }
 import ./memory
 import ./messages
 import ./printer { Printer }
@@ -42,9 +43,6 @@ Command is cli.Cli
 RecordOptions is cli.Cli
 ReplayOptions is cli.Cli
 
-// The command couldn't do its job, which is different from the simulated program failing.
-type Refusal { message: Text }
-
 const exit_program_failed: u8 = 1
 const exit_refused: u8 = 2
 const exit_departed: u8 = 3
@@ -64,12 +62,18 @@ claim never uses files except [files.read, record, replay]
 
 fn main() -> u8 {
   command = cli.read<Command>("irr") catch e { return cli.report(e) }
-  run(command) catch failure {
-    match failure {
-      Refusal(refusal) => say(refusal.message)
-      io.Error(error) => say(error.unquoted())
+  explain_failure(() => run(command))
+}
+
+// Returns the work's exit code. If it fails, this says why, and adds the note to that line.
+fn explain_failure(work: fn() -> u8 fails Refusal | io.Error, note: Str = "") -> u8 {
+  work() catch failure {
+    message = match failure {
+      Refusal(refusal) => refusal.message
+      io.Error(error) => error.unquoted()
     }
 
+    say(message + note)
     exit_refused
   }
 }
@@ -104,16 +108,9 @@ fn record(source: Path, log: Path, options: RecordOptions) -> u8 {
     branches_per_checkpoint: options.checksum_every,
   })
 
-  stop = sockets.receive_signals([:int, :term, :hup], signals => {
-    run_and_save(edit recording, options.max_cycles, signals, log)
-  }) catch failure {
-    message = match failure {
-      Refusal(refusal) => refusal.message
-      io.Error(error) => error.unquoted()
-    }
-
+  stop = run_and_save(edit recording, options.max_cycles, log) catch failure {
     // With no log, the seed is the only way back to a rare failure.
-    fail Refusal { message: "{message} (recording with seed {seed})" }
+    return explain_failure(() => fail failure, note: " (recording with seed {seed})")
   }
 
   // This returns, and gives what follows 5s, in case standard error has stalled too.
@@ -133,25 +130,22 @@ data Stop {
   output_error: io.Error? = none,
 }
 
-fn run_and_save(
-  edit recording: Recorder,
-  max_cycles: Size?,
-  signals: sockets.SignalQueue,
-  log: Path,
-) -> Stop {
+fn run_and_save(edit recording: Recorder, max_cycles: Size?, log: Path) -> Stop {
   proved require recording.log.events.is_empty()
 
-  var stop = Stop {}
-  io.save_with(log, add_to_log => {
-    stop = run_to_end(edit recording, max_cycles, signals, add_to_log)
+  sockets.receive_signals([:int, :term, :hup], signals => {
+    var stop = Stop {}
+    io.save_with(log, add_to_log => {
+      stop = run_to_end(edit recording, max_cycles, signals, add_to_log)
 
-    // Another file may have taken the name during the run.
-    refuse_unless_log(log)
+      // Another file may have taken the name during the run.
+      refuse_unless_log(log)
+    })
+
+    // A short run spends most of its time saving, and a signal that isn't read would be dropped.
+    stop.signal = stop.signal else signals.next(wait: 0s)
+    stop
   })
-
-  // A short run spends most of its time saving, and a signal that isn't read would be dropped.
-  stop.signal = stop.signal else signals.next(wait: 0s)
-  stop
 }
 
 // A hang is a failure worth replaying too, so the log is finished whatever stops the run.
@@ -310,5 +304,3 @@ fn size_replaced(path: Path) -> Int {
 fn exit_code_for(ending: Ending?) -> u8 {
   if ending is none | some(:halted) { 0 } else { exit_program_failed }
 }
-
-fn say(message: Str) { io.print_error("irr: {message}") }
