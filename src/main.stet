@@ -13,12 +13,12 @@ import ./devices
 import ./diagnostics { Refusal, say }
 import ./event_log
 import ./machine { Ending, Machine }
-import ./memory
 import ./messages
 import ./printer { Printer }
 import ./program { Program }
 import ./recorder { Recorder }
 import ./replayer
+import ./saving { refuse_overwriting, refuse_unless_image, refuse_unless_log, save_memory }
 
 // Records a simulated program's inputs and interrupts, and replays them exactly.
 type Command =
@@ -52,9 +52,6 @@ const slice_cycles = 1 << 20
 
 // How long the output's reader is waited for after a signal. A write that has begun gets 2s more.
 const reader_grace = 1s
-
-// Saving to one of these adds to the stream and replaces nothing, even if it leads to a file.
-const standard_streams: List<Str> = ["/dev/stdout", "/dev/stderr", "/dev/fd/1", "/dev/fd/2"]
 
 // A file is only ever saved whole, and only by `record` and `replay`, whose claims say which.
 claim never uses files except [files.read, io.save, io.save_with]
@@ -119,7 +116,10 @@ fn record(source: Path, log: Path, options: RecordOptions) -> u8 {
   summary = messages.ending_at(stop.ending, recording.machine.position, program)
   say("recorded with seed {seed}: {summary}")
   if stop.output_error is some(error) { say(error.unquoted()) }
-  if options.memory is some(file) { save_memory(recording.machine, file.path(), source, log) }
+  if options.memory is some(file) {
+    save_memory(recording.machine.memory, file.path(), source, log)
+  }
+
   if stop.output_error is none { exit_code_for(stop.ending) } else { exit_refused }
 }
 
@@ -211,7 +211,7 @@ fn replay(source: Path, log: Path, options: ReplayOptions) -> u8 {
     }
   }
 
-  if options.memory is some(file) { save_memory(machine, file.path(), source, log) }
+  if options.memory is some(file) { save_memory(machine.memory, file.path(), source, log) }
   if outcome is :reproduced(ending) { exit_code_for(ending) } else { exit_departed }
 }
 
@@ -267,38 +267,6 @@ fn assemble(text: Str, source: Path) -> Program {
   assembler.assemble(text) catch assembler.Error(e) {
     fail Refusal { message: "{source}:{e.line_number}: {e.message}" }
   }
-}
-
-fn save_memory(machine: Machine, image: Path, source: Path, log: Path) {
-  refuse_overwriting(image, source)
-  refuse_overwriting(image, log)
-  refuse_unless_image(image)
-  io.save(image, machine.memory.image())
-}
-
-fn refuse_overwriting(output: Path, precious: Path) {
-  if io.is_same_file(output, precious) {
-    fail Refusal { message: "saving {output} would overwrite {precious}" }
-  }
-}
-
-fn refuse_unless_log(path: Path) {
-  if size_replaced(path) == 0 { return }
-  if io.open(path).read_exact(0, event_log.signature.size) != event_log.signature {
-    fail Refusal { message: "{path}: this isn't a log, so it won't be replaced" }
-  }
-}
-
-fn refuse_unless_image(path: Path) {
-  if size_replaced(path) is not 0 | memory.image_size {
-    fail Refusal { message: "{path}: this isn't a memory file, so it won't be replaced" }
-  }
-}
-
-// How many bytes would be lost by saving there. A device or a pipe is left for the save to judge.
-fn size_replaced(path: Path) -> Int {
-  if standard_streams.has(path.display()) { return 0 }
-  if io.stat(path) is some(stat) and stat.kind == :file { stat.size } else { 0 }
 }
 
 fn exit_code_for(ending: Ending?) -> u8 {
