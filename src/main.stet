@@ -3,9 +3,6 @@ must only panic explicitly
 
 import cli
 import io
-import sockets
-import tasks
-import unix
 import ./assembler
 import ./commands
 import ./debugger { Debugger }
@@ -16,6 +13,7 @@ import ./machine { Ending, Machine }
 import ./messages
 import ./printer { Printer }
 import ./program { Program }
+import ./record_loop
 import ./recorder { Recorder }
 import ./replayer
 import ./saving { refuse_overwriting, refuse_unless_image, refuse_unless_log, save_memory }
@@ -46,12 +44,6 @@ ReplayOptions is cli.Cli
 const exit_program_failed: u8 = 1
 const exit_refused: u8 = 2
 const exit_departed: u8 = 3
-
-// The output and the log are written after each slice, which takes a few milliseconds.
-const slice_cycles = 1 << 20
-
-// How long the output's reader is waited for after a signal. A write that has begun gets 2s more.
-const reader_grace = 1s
 
 // A file is only ever saved whole, and only by `record` and `replay`, whose claims say which.
 claim never uses files except [files.read, io.save, io.save_with]
@@ -105,83 +97,22 @@ fn record(source: Path, log: Path, options: RecordOptions) -> u8 {
     branches_per_checkpoint: options.checksum_every,
   })
 
-  stop = run_and_save(edit recording, options.max_cycles, log) catch failure {
+  outcome = record_loop.run_and_save(edit recording, options.max_cycles, log) catch failure {
     // With no log, the seed is the only way back to a rare failure.
     return explain_failure(() => fail failure, note: " (recording with seed {seed})")
   }
 
   // This returns, and gives what follows 5s, in case standard error has stalled too.
-  if stop.signal is some(signal) { Signals.exit_with_signal(signal) }
+  if outcome.signal is some(signal) { Signals.exit_with_signal(signal) }
 
-  summary = messages.ending_at(stop.ending, recording.machine.position, program)
+  summary = messages.ending_at(outcome.ending, recording.machine.position, program)
   say("recorded with seed {seed}: {summary}")
-  if stop.output_error is some(error) { say(error.unquoted()) }
+  if outcome.output_error is some(error) { say(error.unquoted()) }
   if options.memory is some(file) {
     save_memory(recording.machine.memory, file.path(), source, log)
   }
 
-  if stop.output_error is none { exit_code_for(stop.ending) } else { exit_refused }
-}
-
-// Why a recording stopped. With none of these, it ran out of cycles.
-data Stop {
-  ending: Ending? = none,
-  signal: unix.SignalKind? = none,
-  output_error: io.Error? = none,
-}
-
-fn run_and_save(edit recording: Recorder, max_cycles: Size?, log: Path) -> Stop {
-  proved require recording.log.events.is_empty()
-
-  sockets.receive_signals([:int, :term, :hup], signals => {
-    var stop = Stop {}
-    io.save_with(log, add_to_log => {
-      stop = run_to_end(edit recording, max_cycles, signals, add_to_log)
-
-      // Another file may have taken the name during the run.
-      refuse_unless_log(log)
-    })
-
-    // A short run spends most of its time saving, and a signal that isn't read would be dropped.
-    stop.signal = stop.signal else signals.next(wait: 0s)
-    stop
-  })
-}
-
-// A hang is a failure worth replaying too, so the log is finished whatever stops the run.
-fn run_to_end(
-  edit recording: Recorder,
-  max_cycles: Size?,
-  signals: sockets.SignalQueue,
-  add_to_log: fn([u8]) fails io.Error,
-) -> Stop {
-  proved require recording.log.events.is_empty()
-  claim if succeeds { event_log.is_finished(recording.log.events) }
-
-  var stop = Stop {}, cycles_left = max_cycles, output = List<u8>()
-  while stop == Stop {} and cycles_left != 0 {
-    cycles = min(slice_cycles, cycles_left else slice_cycles)
-    cycles_left = cycles_left.map(left => Size(left - cycles))
-    stop.ending = recording.run(cycles, edit output)
-    add_to_log(recording.take_log())
-    (_, signal) = tasks.race(
-      () => io.write_stdout(output) catch e { stop.output_error = e },
-      () => signal_after_grace(signals),
-    )
-    output.clear()
-    stop.signal = signal else signals.next(wait: 0s)
-  }
-
-  recording.finish(stop.ending)
-  add_to_log(recording.take_log())
-  stop
-}
-
-// Returns some time after a signal. If it's canceled first, it still returns one that has come.
-fn signal_after_grace(signals: sockets.SignalQueue) -> unix.SignalKind? {
-  signal = try signals.next()
-  _ = tasks.sleep(reader_grace)
-  signal
+  if outcome.output_error is none { exit_code_for(outcome.ending) } else { exit_refused }
 }
 
 fn replay(source: Path, log: Path, options: ReplayOptions) -> u8 {

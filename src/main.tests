@@ -4,7 +4,9 @@ import server/scenarios {
   CommandResult, check_all_or_nothing, check_concurrent, main_host, read_file, read_file_bytes,
   run_command, start_command, write_file,
 }
+import unix
 import ./helpers { events_in }
+import ./record_loop { slice_cycles }
 
 const logger: Str = embed "../examples/logger.asm"
 const greeter = "output \"hi\"\nstore sp, [1]\nhalt\n"
