@@ -1,14 +1,14 @@
-// The command line, and all that touches files.
+// The command line, and its four commands.
 must only panic explicitly
 
 import cli
 import io
-import ./assembler
 import ./commands
 import ./debugger { Debugger }
 import ./devices
 import ./diagnostics { Refusal, say }
-import ./event_log
+import ./event_log { Log }
+import ./loading { load_program, with_program_and_log }
 import ./machine { Ending, Machine }
 import ./messages
 import ./printer { Printer }
@@ -123,12 +123,18 @@ fn replay(source: Path, log: Path, options: ReplayOptions) -> u8 {
 
   claim before io.save(saved, _, _) { refuse_unless_image(saved) returned _ }
 
-  program = load_program(source)
-  bytes = io.read(log)
-  parsed = parse_log(bytes, log, program)
+  with_program_and_log(source, log, loaded => {
+    var machine = Machine.new()
+    exit_code = replay_and_report(edit machine, loaded.program, loaded.log)
+    if options.memory is some(file) { save_memory(machine.memory, file.path(), source, log) }
+    exit_code
+  })
+}
 
-  var machine = Machine.new(), output = Printer.new()
-  outcome = replayer.replay(edit machine, program, parsed, progress => match progress {
+// Prints the program's output, and then says how the replay ended.
+fn replay_and_report(edit machine: Machine, program: Program, log: Log) -> u8 {
+  var output = Printer.new()
+  outcome = replayer.replay(edit machine, program, log, progress => match progress {
     :printed(byte) => output.add([byte])
     :still_running => output.flush_if_due()
   })
@@ -136,68 +142,52 @@ fn replay(source: Path, log: Path, options: ReplayOptions) -> u8 {
   output.flush()
 
   match outcome {
-    :reproduced(ending) => say("replayed: {messages.ending_at(ending, machine.position, program)}")
+    :reproduced(ending) => {
+      say("replayed: {messages.ending_at(ending, machine.position, program)}")
+      exit_code_for(ending)
+    }
     :departed(departure) => {
       for line in messages.explain(departure, machine.position, program) { say(line) }
+      exit_departed
     }
   }
-
-  if options.memory is some(file) { save_memory(machine.memory, file.path(), source, log) }
-  if outcome is :reproduced(ending) { exit_code_for(ending) } else { exit_departed }
 }
 
 fn show(source: Path, log: Path) -> u8 {
   claim never uses files except [files.read]
 
-  program = load_program(source)
-  bytes = io.read(log)
-  parsed = parse_log(bytes, log, program)
-  var output = Printer.new()
-  for event in parsed.events() { output.add("{messages.event_text(event, program)}\n") }
-  output.flush()
-  0
+  with_program_and_log(source, log, loaded => {
+    var output = Printer.new()
+    for event in loaded.log.events() {
+      output.add("{messages.event_text(event, loaded.program)}\n")
+    }
+
+    output.flush()
+    0
+  })
 }
 
 fn debug(source: Path, log: Path) -> u8 {
   claim never uses files except [files.read]
 
-  text = io.read_text(source)
-  program = assemble(text, source)
-  bytes = io.read(log)
-  var session = Debugger.new(program, text, parse_log(bytes, log, program))
-  var input = io.stdin(), exit_code: u8 = 0
-  while input.read_line() is some(line_bytes) {
-    line = line_bytes.utf8_lossy()
-    if line.is_blank() { continue }
-    command = commands.parse(line, program) catch mistake {
-      say("'{line}': {mistake.message}")
-      exit_code = exit_refused
-      continue
+  with_program_and_log(source, log, loaded => {
+    var session = Debugger.new(loaded.program, loaded.text, loaded.log)
+    var input = io.stdin(), exit_code: u8 = 0
+    while input.read_line() is some(line_bytes) {
+      line = line_bytes.utf8_lossy()
+      if line.is_blank() { continue }
+      command = commands.parse(line, loaded.program) catch mistake {
+        say("'{line}': {mistake.message}")
+        exit_code = exit_refused
+        continue
+      }
+
+      if command is :quit { break }
+      session.obey(command, answer => io.with_stdout(print => print(answer)))
     }
 
-    if command is :quit { break }
-    session.obey(command, answer => io.with_stdout(print => print(answer)))
-  }
-
-  exit_code
-}
-
-// Warns if the log is another program's. That's allowed, since it's how a change is examined.
-fn parse_log(bytes: [u8], log: Path, program: Program) -> event_log.Log {
-  parsed = event_log.parse(bytes) catch e { fail Refusal { message: "{log}: {e.message}" } }
-  if parsed.fingerprint != program.fingerprint() {
-    say("the log was recorded with another program")
-  }
-
-  parsed
-}
-
-fn load_program(source: Path) -> Program { assemble(io.read_text(source), source) }
-
-fn assemble(text: Str, source: Path) -> Program {
-  assembler.assemble(text) catch assembler.Error(e) {
-    fail Refusal { message: "{source}:{e.line_number}: {e.message}" }
-  }
+    exit_code
+  })
 }
 
 fn exit_code_for(ending: Ending?) -> u8 {
