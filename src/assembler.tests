@@ -1,3 +1,5 @@
+import ./helpers { assembled }
+
 const every_form = """
   ; Each form of operand.
   .define total, 0x10
@@ -117,7 +119,7 @@ test "a program without copy keeps its fingerprint" {
     pop r1 / jump 0 / beq r1, 2, 3 / bne r1, 2, 3 / blt r1, 2, 3 / bge r1, 2, 3 / call 0 / ret
     input r1, noise / output 1 / enable / disable / resume / halt / trap
     """
-  expect assemble(source.replace(" / ", "\n")).fingerprint() == 0x1899_70d1
+  expect assembled(source).fingerprint() == 0x1899_70d1
 }
 
 // The machine relies on this: a constant operand is r0 plus that constant.

@@ -6,8 +6,10 @@ import ./program { Device, Instruction, Op, Program }
 import ./recorder { Recorder, Settings }
 
 // Lines are separated by " / ", so that a short program fits on one.
+pub fn as_lines(source: Str) -> Text { source.replace(" / ", "\n") }
+
 pub fn assembled(source: Str) -> Program {
-  assembler.assemble(source.replace(" / ", "\n")) catch e { panic("{e}") }
+  assembler.assemble(as_lines(source)) catch e { panic("{e}") }
 }
 
 pub data Recording { ending: Ending?, output: List<u8>, machine: Machine, log: List<u8> }

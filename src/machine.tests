@@ -1,8 +1,8 @@
-import ./assembler
+import ./helpers { assembled }
 
 // Steps past output and unmasking, to the first input or ending.
 fn run(source: Str) -> (Machine, Exit) {
-  code = assembler.assemble(source.replace(" / ", "\n")).code
+  code = assembled(source).code
   var machine = Machine.new()
   loop {
     if machine.step(code) is some(exit) and exit is :wants_input(_) | :ended(_) {
@@ -96,7 +96,7 @@ test "a copy ends as a loop of load and store does" (to: u8, from: u8, count: u8
 }
 
 test "a handler resumes at the interrupted instruction, and both transfers count as branches" {
-  code = assembler.assemble("enable\ninput r1, serial\nresume").code
+  code = assembled("enable / input r1, serial / resume").code
   var machine = Machine.new()
   expect not machine.accepts_interrupts()
   expect machine.step(code) == :unmasked and machine.accepts_interrupts()

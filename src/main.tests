@@ -5,7 +5,7 @@ import server/scenarios {
   run_command, start_command, write_file,
 }
 import unix
-import ./helpers { events_in }
+import ./helpers { as_lines, events_in }
 import ./record_loop { slice_cycles }
 
 const logger: Str = embed "../examples/logger.asm"
@@ -695,7 +695,7 @@ test "README.md's way back to the logger's bug" with scenarios {
 
 // Lines are separated by " / ".
 fn record_source(source: Str, options: Str = "") -> CommandResult {
-  write_file("p.asm", source.replace(" / ", "\n"))
+  write_file("p.asm", as_lines(source))
   run_command("record p.asm p.log --seed 1 {options}")
 }
 
@@ -829,12 +829,12 @@ test "a wait's log is tiny, but has each of its reads, and no more" with scenari
       == List.filled_by(600, pass => "branch {pass}, address 1 (line 2): serial input 0\n").join("")
         + "branch 599, address 8 (line 6): the program halted\n"
 
-    write_file("q.asm", polling(300).replace(" / ", "\n"))
+    write_file("q.asm", as_lines(polling(300)))
     fewer = run_command("replay q.asm p.log")
     expect fewer.exit_code == 3 and fewer.stdout == "done"
     expect fewer.stderr.contains("next event is at branch 300, address 1 (line 2): serial input 0")
 
-    write_file("q.asm", polling(601).replace(" / ", "\n"))
+    write_file("q.asm", as_lines(polling(601)))
     more = run_command("replay q.asm p.log")
     expect more.exit_code == 3 and more.stdout == ""
     expect more.stderr.contains("stopped at branch 600, address 1 (line 2): the program branched")

@@ -54,23 +54,28 @@ fn set_random_stops(
   is_stop
 }
 
+// Continues from the first moment to the last, and reverses all the way back.
+fn check_visits(edit timeline: Timeline, is_stop: [Bool], last: Int) {
+  for index in 1..=last {
+    if index < last and not is_stop[index] { continue }
+    timeline.to_next_stop()
+    expect timeline.here.steps == index
+  }
+
+  for index in reverse 0..last {
+    if index > 0 and not is_stop[index] { continue }
+    timeline.to_previous_stop()
+    expect timeline.here.steps == index
+  }
+}
+
 test "continue and reverse each visit every stop, and nothing else" (seed: Int) {
   (program, log) = random_run(seed, 150)
   moments = every_moment(Playhead.new(program, event_log.parse(log)))
   var timeline = cramped_timeline(moments[0]), rng = random.stream(seed, 2)
   for _ in 0..4 {
     is_stop = set_random_stops(edit timeline, edit rng, moments)
-    for index in 1..moments.size {
-      if not is_stop[index] and index < moments.size - 1 { continue }
-      timeline.to_next_stop()
-      expect timeline.here.steps == index
-    }
-
-    for index in reverse 0..moments.size - 1 {
-      if not is_stop[index] and index > 0 { continue }
-      timeline.to_previous_stop()
-      expect timeline.here.steps == index
-    }
+    check_visits(edit timeline, is_stop, last: moments.size - 1)
   }
 }
 
@@ -91,17 +96,7 @@ test "with many words watched, continue and reverse stop at each change to memor
     thing.value(moments[index]) != thing.value(moments[index + 1])
   }))
 
-  for index in 1..=last {
-    if index < last and not is_stop[index] { continue }
-    timeline.to_next_stop()
-    expect timeline.here.steps == index
-  }
-
-  for index in reverse 0..last {
-    if index > 0 and not is_stop[index] { continue }
-    timeline.to_previous_stop()
-    expect timeline.here.steps == index
-  }
+  check_visits(edit timeline, is_stop, last)
 }
 
 test "any series of moves agrees with a list of every moment" (seed: Int) {
