@@ -49,7 +49,8 @@ const exit_departed: u8 = 3
 claim never uses files except [files.read, io.save, io.save_with]
 claim never uses files except [files.read, record, replay]
 
-fn main() -> u8 {
+// It's public for the tests in end_to_end/.
+pub fn main() -> u8 {
   command = cli.read<Command>("irr") catch e { return cli.report(e) }
   explain_failure(() => run(command))
 }

@@ -47,7 +47,7 @@ tick: output r1
       resume
 END
 
-# SIGHUP is left to src/main.tests, since it would be ignored here under nohup.
+# SIGHUP is left to src/end_to_end/record.tests, since it would be ignored here under nohup.
 for pair in INT:130 TERM:143; do
   rm -f hung hang.log before
   "$PROGRAM" record hang.asm hang.log --memory before --max-cycles 20000000000 > hung 2> err &
