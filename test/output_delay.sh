@@ -1,19 +1,18 @@
 #!/bin/sh
 # Tests that a replay by the built program, $PROGRAM, doesn't hold its output back.
 set -eu
-. "$(dirname "$0")/timing"
+. "$(dirname "$0")/helpers"
 
-# A log of a run that was stopped at branch 2^56, and has no other event.
-printf 'IRRL\1\0\0\0\0\100\200\200\200\200\200\200\200\200\1\0\0\0\0\0\0\0\0\0\0\0\0\0\25\137\264\16' > endless.log
+write_endless_log
 
 # Each of these replays p.asm for a second, with its output on the way to the file `seen`.
 replay='timeout -s KILL 1 "$PROGRAM" replay p.asm $log 2> /dev/null'
 to_pipe() { eval "$replay" | cat > seen; }
 to_file() { eval "$replay" > seen; }
-to_terminal() { script -qec "$replay" /dev/null < /dev/null > seen; }
+to_terminal() { on_terminal "$replay" > seen; }
 
 outputs='to_pipe to_file'
-if script -qec true /dev/null < /dev/null > /dev/null 2>&1; then outputs="$outputs to_terminal"; fi
+if has_terminal; then outputs="$outputs to_terminal"; fi
 
 # The whole of $2 has to arrive within half a second. A busy machine gets several tries.
 check() {

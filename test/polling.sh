@@ -1,10 +1,10 @@
 #!/bin/sh
 # Records and replays a billion instructions of waiting, with the built program, $PROGRAM.
 set -eu
+. "$(dirname "$0")/helpers"
 
-# The program's lines are separated by slashes.
 check() {
-  echo "$1" | tr / '\n' > p.asm
+  write_program "$1"
 
   # A limit on the file's size, in blocks of 512 bytes, stops a log that would take gigabytes.
   (ulimit -f 78125; exec "$PROGRAM" record p.asm log --seed 1 --max-cycles 1000000000) > recorded ||

@@ -1,6 +1,7 @@
 #!/bin/sh
 # Tests the output and exit codes of the built program, $PROGRAM. It runs in an empty folder.
 set -eu
+. "$(dirname "$0")/helpers"
 examples=$(dirname "$0")/../examples
 
 # Runs a command, saves what it prints in the files out and err, and checks its exit code.
@@ -104,9 +105,8 @@ if [ -w /dev/full ]; then
   done
 fi
 
-# A log of a run that was stopped at branch 2^56, so a replay that carries on won't end.
 printf 'again: output 0\njump again\n' > forever.asm
-printf 'IRRL\1\0\0\0\0\100\200\200\200\200\200\200\200\200\1\0\0\0\0\0\0\0\0\0\0\0\0\0\25\137\264\16' > endless.log
+write_endless_log
 
 # Runs a command that would never end, with 10 seconds of CPU, and saves its exit code in a file.
 limited() {

@@ -1,7 +1,7 @@
 #!/bin/sh
 # Tests that a search by the built program, $PROGRAM, is about as quick with many watches as with one.
 set -eu
-. "$(dirname "$0")/timing"
+. "$(dirname "$0")/helpers"
 
 # Crosses the run both ways, with the words from $1 to $2 watched.
 search() {
@@ -10,10 +10,10 @@ search() {
     { echo "with [$1] to [$2] watched, the search failed or took over 10 seconds"; exit 1; }
 }
 
-# The program's lines are separated by slashes. It mustn't change a word from $2 to $3, or word 12000.
-# $4 has any more options for its recording.
+# The program in $1 mustn't change a word from $2 to $3, or word 12000. $4 has any more options for
+# its recording.
 check() {
-  echo "$1" | tr / '\n' > p.asm
+  write_program "$1"
   "$PROGRAM" record p.asm p.log --seed 1 --max-cycles 20000000 ${4-} 2> /dev/null
   expect_within_twice "$1" 'search 12000 12000' "search $2 $3"
   cmp answers12000 "answers$2"
@@ -34,10 +34,9 @@ check 'mov sp, 100 / again: call f / jump again / f: ret' 100 11999
 check '.on timer, tick / enable / again: jump again / tick: resume' 0 9999 '--timer-period 3'
 
 # A long search still finds the one word of a buffer that a copy changes, both ways.
-tr / '\n' > p.asm <<'END'
-mov r5, 10000/again: mov r1, 8000/mov r2, 0/mov r3, 4000/copy r1, r2, r3/sub r5, 1/bne r5, 0, again
-mov r5, 7/store r5, [102]/mov r1, 4900/mov r2, 0/mov r3, 104/copy r1, r2, r3/halt
-END
+write_program 'mov r5, 10000
+  again: mov r1, 8000 / mov r2, 0 / mov r3, 4000 / copy r1, r2, r3 / sub r5, 1 / bne r5, 0, again
+  mov r5, 7 / store r5, [102] / mov r1, 4900 / mov r2, 0 / mov r3, 104 / copy r1, r2, r3 / halt'
 "$PROGRAM" record p.asm p.log --seed 1 2> /dev/null
 { seq -f 'watch [%g]' 5000 5255; printf 'continue\ncontinue\nreverse\nreverse\n'; } |
   "$PROGRAM" debug p.asm p.log > answers
