@@ -32,8 +32,8 @@ pub data Departure {
 
 pub type Outcome = reproduced(Ending?) | departed(Departure)
 
-// What a replay tells its caller as it goes. `still_running` comes every 256 branches, whatever the
-// program does, so that's at least once in 17 million instructions.
+// What a replay tells its listener as it goes. `still_running` comes every 256 branches, whatever
+// the program does, so that's at least once in 17 million instructions.
 pub type Progress = printed(u8) | still_running
 
 const branches_per_report = 256  // a power of two
@@ -43,11 +43,11 @@ pub fn replay<E>(
   edit machine: Machine,
   program: Program,
   log: Log,
-  report: fn(Progress) fails E,
+  listener: fn(Progress) fails E,
 ) -> Outcome fails E uses nothing {
-  // It fails as soon as `report` does, and only then.
-  claim fails == pass_on failed
-  claim before pass_on(_, _) { pass_on never failed }
+  // It fails as soon as `listener` does, and only then.
+  claim fails == call_listener failed
+  claim before call_listener(_, _) { call_listener never failed }
 
   // If the log's events can happen to this program, the replay succeeds, and ends where they lead.
   claim if succeeds and after_events(old machine, program, log.listed()) is some(last) {
@@ -58,10 +58,10 @@ pub fn replay<E>(
   }
 
   // It then prints every byte that the machine does, once and in order.
-  claim emit.calls.size == machine.printed.size - old machine.printed.size
-  claim before emit(byte, _) {
+  claim output_byte.calls.size == machine.printed.size - old machine.printed.size
+  claim before output_byte(byte, _) {
     if after_events(old machine, program, log.listed()) is some(last) {
-      last.printed.get(old machine.printed.size + emit.calls.size) == byte
+      last.printed.get(old machine.printed.size + output_byte.calls.size) == byte
     }
   }
 
@@ -113,11 +113,11 @@ pub fn replay<E>(
 
   var last_match: Position? = none, last_branch: BranchCount = 0
   for event in log.events() {
-    invariant pass_on never failed
+    invariant call_listener never failed
     invariant follow never returned some(_) and follow.calls.size <= log.listed().size
     invariant _rest.remaining() == log.listed()[follow.calls.size..]
     invariant last_match == last_checkpoint(log.listed(), follow.calls.size)
-    invariant emit.calls.size == machine.printed.size - old machine.printed.size
+    invariant output_byte.calls.size == machine.printed.size - old machine.printed.size
     invariant not _rest.remaining().is_empty() and _rest.remaining().last() == log.listed().last()
     invariant if after_events(old machine, program, log.listed()) is some(last) {
       identical(after_events(machine, program, _rest.remaining()), some(last))
@@ -138,7 +138,7 @@ pub fn replay<E>(
     }
 
     proof adds_event(old machine, program, log.listed()[..follow.calls.size], event)
-    if follow(edit machine, program, event, edit last_branch, report) is some(reason) {
+    if follow(edit machine, program, event, edit last_branch, listener) is some(reason) {
       return :departed(Departure { reason, next_event: event, last_match })
     }
 
@@ -156,10 +156,10 @@ fn follow<E>(
   program: Program,
   event: Event,
   edit last_branch: BranchCount,
-  report: fn(Progress) fails E,
+  listener: fn(Progress) fails E,
 ) -> Reason? fails E {
-  claim fails == pass_on failed
-  claim before pass_on(_, _) { pass_on never failed }
+  claim fails == call_listener failed
+  claim before call_listener(_, _) { call_listener never failed }
   claim if succeeds and after_event(old machine, program, event) is some(next) {
     result is none and identical(machine, next)
   }
@@ -177,10 +177,10 @@ fn follow<E>(
       and (result is none) == can_happen(old machine, program, event)
   }
 
-  claim emit.calls.size == machine.printed.size - old machine.printed.size
-  claim before emit(byte, _) {
+  claim output_byte.calls.size == machine.printed.size - old machine.printed.size
+  claim before output_byte(byte, _) {
     if after_event(old machine, program, event) is some(next) {
-      next.printed.get(old machine.printed.size + emit.calls.size) == byte
+      next.printed.get(old machine.printed.size + output_byte.calls.size) == byte
     }
   }
 
@@ -213,7 +213,7 @@ fn follow<E>(
 
   while machine.position.is_before(event.position) {
     decreases max(distance(machine.position, event.position), 0)
-    invariant emit.calls.size == machine.printed.size - old machine.printed.size
+    invariant output_byte.calls.size == machine.printed.size - old machine.printed.size
     invariant if can_branch(machine) { leads_to(old machine, machine, program.code) }
     invariant if can_branch(machine) {
       identical(
@@ -227,7 +227,7 @@ fn follow<E>(
     }
 
     if machine.position.branches > last_branch {
-      pass_on(:still_running, report)
+      call_listener(:still_running, listener)
       last_branch = machine.position.branches | (branches_per_report - 1)
     }
 
@@ -235,7 +235,7 @@ fn follow<E>(
     stop = machine.run_until(program.code, event.position, last_branch)
     proof if can_branch(machine) { leads_on(old machine, earlier, machine, program.code) }
     match stop {
-      some(:wrote(byte)) => emit(byte, report)
+      some(:wrote(byte)) => output_byte(byte, listener)
       some(:unmasked) | none => {}
       some(:wants_input(device)) => return :unlogged_input(device)
       some(:ended(ending)) => return :ended(ending)
@@ -268,11 +268,15 @@ pub fn perform(edit machine: Machine, program: Program, action: Action) fails Re
   }
 }
 
-// A claim can't name a closure's calls, so all output goes through `emit`, and every report through
-// `pass_on`.
-fn emit<E>(byte: u8, report: fn(Progress) fails E) fails E { pass_on(:printed(byte), report) }
+// A claim can't name a closure's calls, but it can name these two. This one gets only the output.
+fn output_byte<E>(byte: u8, listener: fn(Progress) fails E) fails E {
+  call_listener(:printed(byte), listener)
+}
 
-fn pass_on<E>(progress: Progress, report: fn(Progress) fails E) fails E { report(progress) }
+// This one gets everything that the listener is told.
+fn call_listener<E>(progress: Progress, listener: fn(Progress) fails E) fails E {
+  listener(progress)
+}
 
 fn check_state(machine: Machine, logged: Checksums) fails Reason {
   found = machine.checksums()
