@@ -99,9 +99,14 @@ pub fn Machine.run_for(edit self, code: Code, edit cycles: Size, branch_limit: I
   none
 }
 
-// Runs until the machine is at `goal` or has gone past it, or has taken more branches than
-// `last_branch`.
-pub fn Machine.run_until(edit self, code: Code, goal: Position, last_branch: BranchCount) -> Exit? {
+// Runs until the machine is at `goal` or has gone past it, or its count of branches is above
+// `max_branches`.
+pub fn Machine.run_until(
+  edit self,
+  code: Code,
+  goal: Position,
+  max_branches: BranchCount,
+) -> Exit? {
   // If the goal is on the machine's way, it's still on its way to the same state wherever it stops
   // short. So however many calls it takes, it arrives in that state.
   claim if state_at(goal, old self, code) is some(arrived) {
@@ -126,15 +131,15 @@ pub fn Machine.run_until(edit self, code: Code, goal: Position, last_branch: Bra
     some(:wrote(_) | :unmasked) =>
       is_later(goal, old @position) and is_later(@position, old @position)
     some(:wants_input(_) | :ended(_)) => is_later(goal, @position)
-    none => not is_later(goal, @position) or @position.branches > last_branch
+    none => not is_later(goal, @position) or @position.branches > max_branches
   }
 
-  claim @position.branches <= max(old @position.branches, last_branch + 1)
+  claim @position.branches <= max(old @position.branches, max_branches + 1)
 
-  end = if goal.branches <= last_branch {
+  end = if goal.branches <= max_branches {
     goal
   } else {
-    Position { branches: last_branch + 1, address: 0 }
+    Position { branches: max_branches + 1, address: 0 }
   }
 
   while @position.is_before(end) {

@@ -36,7 +36,7 @@ pub type Outcome = reproduced(Ending?) | departed(Departure)
 // the program does, so that's at least once in 17 million instructions.
 pub type Progress = printed(u8) | still_running
 
-const branches_per_report = 256  // a power of two
+const branches_per_report = 256
 
 // Leaves `machine` where the replay stopped.
 pub fn replay<E>(
@@ -66,7 +66,7 @@ pub fn replay<E>(
   }
 
   // With any program, it follows the events in order, and stops at the first that doesn't fit.
-  claim before follow(_, _, event, _, _) {
+  claim before follow(_, _, event, _) {
     follow never returned some(_) and log.listed().get(follow.calls.size) == event
   }
 
@@ -75,7 +75,7 @@ pub fn replay<E>(
       :reproduced(_) => follow never returned some(_) and follow.calls.size == log.listed().size
       :departed(departure) => {
         index = follow.calls.size - 1
-        (any follow(_, _, _, _, _) returned some(reason) { reason == departure.reason })
+        (any follow(_, _, _, _) returned some(reason) { reason == departure.reason })
           and log.listed().get(index) == departure.next_event
           and departure.last_match == last_checkpoint(log.listed(), index)
       }
@@ -111,7 +111,7 @@ pub fn replay<E>(
 
   claim never panics except [Machine.branch]
 
-  var last_match: Position? = none, last_branch: BranchCount = 0
+  var last_match: Position? = none
   for event in log.events() {
     invariant call_listener never failed
     invariant follow never returned some(_) and follow.calls.size <= log.listed().size
@@ -138,7 +138,7 @@ pub fn replay<E>(
     }
 
     proof adds_event(old machine, program, log.listed()[..follow.calls.size], event)
-    if follow(edit machine, program, event, edit last_branch, listener) is some(reason) {
+    if follow(edit machine, program, event, listener) is some(reason) {
       return :departed(Departure { reason, next_event: event, last_match })
     }
 
@@ -149,13 +149,11 @@ pub fn replay<E>(
   panic("a parsed log ends with a finish")
 }
 
-// Runs up to the event, and makes it happen, or else returns why it can't. The next
-// `still_running` is due after `last_branch`.
-fn follow<E>(
+// Runs up to the event, and makes it happen, or else returns why it can't.
+inline fn follow<E>(
   edit machine: Machine,
   program: Program,
   event: Event,
-  edit last_branch: BranchCount,
   listener: fn(Progress) fails E,
 ) -> Reason? fails E {
   claim fails == call_listener failed
@@ -211,8 +209,10 @@ fn follow<E>(
 
   claim if succeeds and result is some(reason) { is_true_of(reason, event, machine, program) }
 
+  var quiet_until = last_quiet_branch(machine.position.branches)
   while machine.position.is_before(event.position) {
     decreases max(distance(machine.position, event.position), 0)
+    invariant machine.position.branches <= quiet_until
     invariant output_byte.calls.size == machine.printed.size - old machine.printed.size
     invariant if can_branch(machine) { leads_to(old machine, machine, program.code) }
     invariant if can_branch(machine) {
@@ -226,13 +226,8 @@ fn follow<E>(
       identical(state_at(event.position, machine, program.code), some(arrived))
     }
 
-    if machine.position.branches > last_branch {
-      call_listener(:still_running, listener)
-      last_branch = machine.position.branches | (branches_per_report - 1)
-    }
-
     spec earlier = machine
-    stop = machine.run_until(program.code, event.position, last_branch)
+    stop = machine.run_until(program.code, event.position, quiet_until)
     proof if can_branch(machine) { leads_on(old machine, earlier, machine, program.code) }
     match stop {
       some(:wrote(byte)) => output_byte(byte, listener)
@@ -240,10 +235,18 @@ fn follow<E>(
       some(:wants_input(device)) => return :unlogged_input(device)
       some(:ended(ending)) => return :ended(ending)
     }
+
+    if machine.position.branches > quiet_until {
+      call_listener(:still_running, listener)
+      quiet_until = last_quiet_branch(machine.position.branches)
+    }
   }
 
   if machine.position != event.position { return :went_past }
   perform(edit machine, program, event.action) catch reason { return reason }
+
+  // Entering a handler is a branch too.
+  if machine.position.branches > quiet_until { call_listener(:still_running, listener) }
   none
 }
 
@@ -266,6 +269,12 @@ pub fn perform(edit machine: Machine, program: Program, action: Action) fails Re
       if ending is some(expected) { check_ending(machine, program, expected) }
     }
   }
+}
+
+// A report is due at each multiple of `branches_per_report`. This is the count just before the
+// next, which unlike the multiple itself can't overflow.
+inline fn last_quiet_branch(branches: BranchCount) -> BranchCount {
+  branches - branches % branches_per_report + (branches_per_report - 1)
 }
 
 // A claim can't name a closure's calls, but it can name these two. This one gets only the output.

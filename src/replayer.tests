@@ -183,6 +183,16 @@ test "a changed program departs, or else has the same output and memory" (seed: 
   }
 }
 
+// How many times a replay says that it's still running, and how many branches it takes.
+fn reports_in(program: Program, log: [u8]) -> (Int, Int) {
+  var machine = Machine.new(), reports = 0
+  _ = replay(edit machine, program, event_log.parse(log), progress => {
+    if progress is :still_running { reports += 1 }
+  })
+
+  (reports, machine.position.branches)
+}
+
 test "a replay reports every 256 branches, however many events the log has" (
   seed: Int,
   period: u16,
@@ -195,12 +205,16 @@ test "a replay reports every 256 branches, however many events the log has" (
     branches_per_checkpoint: Int(interval) + 1,
   }
 
-  log = recorded(program, settings, [5000]).log
-  var machine = Machine.new(), reports = 0
-  _ = replay(edit machine, program, event_log.parse(log), progress => {
-    if progress is :still_running { reports += 1 }
-  })
+  (reports, branches) = reports_in(program, recorded(program, settings, [5000]).log)
+  expect reports == branches / 256
+}
 
-  // The run may end just as one is due.
-  expect 0 <= reports - machine.position.branches / 256 <= 1
+test "a report isn't missed when it's an interrupt's branch that makes it due" {
+  // Each pass is an interrupt and a `resume`, so the jump decides which takes the even counts.
+  program = assembled(".on timer, 3 / {each("nop", "jump 1")} / enable / halt / resume")
+  log = recorded(program, Settings { ..busy, timer_period: 1 }, [1000]).log
+  expect events_in(log).count(event => event.action is :interrupt(_)) > 900
+
+  (reports, branches) = reports_in(program, log)
+  expect reports == branches / 256
 }
