@@ -119,10 +119,10 @@ fn Assembler.add(edit self, take statement: Statement) fails Mistake {
 
 fn Statement.read_operand(edit self, operand: Operand, edit scanner: scan.Scanner) fails Mistake {
   match operand {
-    :destination => @instruction.register = read_writable_register(edit scanner)
+    :destination | :to => @instruction.register = read_writable_register(edit scanner)
     :source => @instruction.register = read_register(edit scanner) else fail expected("a register")
-    :pointer => @instruction.pointer = read_writable_register(edit scanner)
-    :counter => @instruction.counter = read_writable_register(edit scanner)
+    :from => @instruction.from = read_writable_register(edit scanner)
+    :count => @instruction.count = read_writable_register(edit scanner)
     :value => match read_register(edit scanner) {
       some(base) => @instruction.base = base
       none => @constant = read_term(edit scanner)

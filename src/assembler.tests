@@ -28,7 +28,7 @@ test "each form of operand" {
     Instruction { op: :input, register: 5, device: :noise },
     Instruction { op: :beq, register: 5, constant: ';', target: 7 },
     Instruction { op: :jump },
-    Instruction { op: :copy, register: 1, pointer: 15, counter: 3 },
+    Instruction { op: :copy, register: 1, from: 15, count: 3 },
   ]
   expect assembled.handler(:timer) is none and assembled.handler(:serial) == 7
   expect assembled.line_numbers == [4, 5, 6, 7, 8, 10, 11, 13, 14]

@@ -45,7 +45,7 @@ pub fn random_instruction(edit rng: random.Rng, size: Int) -> Instruction {
   if op == :copy {
     var registers: List<u8> = [1, 2, 3, 4]
     rng.shuffle(edit registers)
-    return Instruction { op, register: registers[0], pointer: registers[1], counter: registers[2] }
+    return Instruction { op, register: registers[0], from: registers[1], count: registers[2] }
   }
 
   is_constant = rng.chance(if op is :load | :store | :div | :rem { 0.95 } else { 0.4 })

@@ -261,14 +261,14 @@ fn Machine.copy_word(edit self, code: Code) -> Exit? {
   require @position.address < code.size
 
   instruction = code[@position.address]
-  count = @registers[instruction.counter]
+  count = @registers[instruction.count]
   if count > 0 {
-    to = WordAddress.of(@registers[instruction.register]) else return :ended(:outside_memory)
-    from = WordAddress.of(@registers[instruction.pointer]) else return :ended(:outside_memory)
+    to = WordAddress.of(@registers[instruction.to()]) else return :ended(:outside_memory)
+    from = WordAddress.of(@registers[instruction.from]) else return :ended(:outside_memory)
     @memory.store(to, @memory.words[from])
-    @registers[instruction.register] = u32(to + 1)
-    @registers[instruction.pointer] = u32(from + 1)
-    @registers[instruction.counter] = count - 1
+    @registers[instruction.to()] = u32(to + 1)
+    @registers[instruction.from] = u32(from + 1)
+    @registers[instruction.count] = count - 1
   }
 
   // Branching back gives the next word a Position of its own, where an interrupt can land.
@@ -311,8 +311,8 @@ pub inline fn Machine.word_to_change(self, code: Code) -> WordAddress? {
     :push => (below_stack, operand)
     :call => (below_stack, u32(@position.address) + 1)
     :copy => {
-      from = try WordAddress.of(@registers[instruction.pointer])
-      (@registers[instruction.register], @memory.words[from])
+      from = try WordAddress.of(@registers[instruction.from])
+      (@registers[instruction.to()], @memory.words[from])
     }
     else => return none
   }

@@ -95,12 +95,12 @@ fn PlainMachine.execute(edit self, code: [Instruction], input: Int?) fails Endin
     :halt => fail :halted
     :trap => fail :trapped
     :copy => {
-      (to, from, count) = (left, @registers[instruction.pointer], @registers[instruction.counter])
+      (to, from, count) = (left, @registers[instruction.from], @registers[instruction.count])
       if count != 0 {
         @store(to, @load(from))
         @registers[instruction.register] = to + 1
-        @registers[instruction.pointer] = from + 1
-        @registers[instruction.counter] = count - 1
+        @registers[instruction.from] = from + 1
+        @registers[instruction.count] = count - 1
         if count - 1 != 0 { target = @address }
       }
     }

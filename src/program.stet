@@ -19,8 +19,8 @@ pub type Device = sensor | serial | noise
 pub type Line = timer | serial
 
 // The kinds of operand. An instruction writes its `destination`, and only reads its `source`.
-// A `pointer` and a `counter` are two more registers that it writes.
-pub type Operand = destination | source | pointer | counter | value | memory | device | label
+// `to`, `from` and `count` are the registers of a `copy`, which writes all three.
+pub type Operand = destination | source | to | from | count | value | memory | device | label
 
 // A new one goes at the end, since the fingerprints in saved logs depend on this order.
 pub table Op | operands: List<Operand> {
@@ -54,26 +54,29 @@ pub table Op | operands: List<Operand> {
   resume     | []
   halt       | []
   trap       | []
-  copy       | [:destination, :pointer, :counter]
+  copy       | [:to, :from, :count]
 }
 
 // A `value` or `memory` operand is the register `base` plus `constant`, so that running an
-// instruction never has to ask which form was written. A `pointer` has its own field, since
+// instruction never has to ask which form was written. A `copy`'s `from` has its own field, since
 // sharing `base` with it slows the other instructions.
 pub data Instruction {
   op: Op,
   register: Register = 0,
   base: Register = 0,
-  pointer: Register = 0,
-  counter: Register = 0,
+  from: Register = 0,
+  count: Register = 0,
   device: Device = :sensor,
   constant: u32 = 0,
   target: Address = 0,
 }
 
+// A `copy`'s first register. A field of its own would make every Instruction larger.
+pub inline fn Instruction.to(self) -> Register { @register }
+
 // The assembler requires this of a `copy`.
 pub fn Instruction.has_different_registers(self) -> Bool {
-  @register != @pointer and @register != @counter and @pointer != @counter
+  @to() != @from and @to() != @count and @from != @count
 }
 
 pub type Code = List<Instruction> where it.size <= max_instructions
@@ -100,7 +103,7 @@ pub fn Program.fingerprint(self) -> u32 {
     bytes.put_le16(each.target)
 
     // Other instructions leave these out, so that logs from before `copy` still match.
-    if each.op == :copy { bytes.extend([each.pointer, each.counter]) }
+    if each.op == :copy { bytes.extend([each.from, each.count]) }
   }
 
   crc.crc32(0, bytes)

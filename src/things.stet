@@ -40,7 +40,7 @@ pub fn Thing.may_be_changed_by(self, instruction: Instruction) -> Bool {
   match self {
     :register(register) => {
       (register == instruction.register and op.operands.has(:destination))
-        or (op is :copy and (register == instruction.pointer or register == instruction.counter))
+        or (op is :copy and [instruction.to(), instruction.from, instruction.count].has(register))
         or (register == program.stack_register and op is :push | :pop | :call | :ret)
     }
     :word(_) => op is :store | :push | :call | :copy

@@ -20,9 +20,9 @@ pub proof fn is_like_loop(start: Machine, code: Code, steps: Size) {
   require start.position.address < code.size
 
   spec instruction = code[start.position.address]
-  spec to = start.registers[instruction.register]
-  spec from = start.registers[instruction.pointer]
-  spec count = start.registers[instruction.counter]
+  spec to = start.registers[instruction.to()]
+  spec from = start.registers[instruction.from]
+  spec count = start.registers[instruction.count]
 
   require instruction.op == :copy and instruction.has_different_registers()
   require steps <= count and start.position.branches + steps < Int.max_value()
@@ -33,9 +33,9 @@ pub proof fn is_like_loop(start: Machine, code: Code, steps: Size) {
   claim after.memory.words[..] == after_loop(start.memory.words[..], to, from, steps)
   claim every register in 0..program.register_count {
     after.registers[register] - start.registers[register]
-      == if register == instruction.register or register == instruction.pointer {
+      == if register == instruction.to() or register == instruction.from {
         copied
-      } else if register == instruction.counter {
+      } else if register == instruction.count {
         -copied
       } else {
         0
@@ -53,7 +53,7 @@ pub proof fn is_like_loop(start: Machine, code: Code, steps: Size) {
 pub proof fn of_nothing_is_like_nop(start: Machine, code: Code, with_nop: Code) {
   require code.get(start.position.address) is some(instruction)
     and instruction.op == :copy
-    and start.registers[instruction.counter] == 0
+    and start.registers[instruction.count] == 0
   require with_nop.get(start.position.address)?.op == :nop
   claim identical(after_steps(start, code, 1), after_steps(start, with_nop, 1))
 }
