@@ -75,8 +75,8 @@ pub fn Machine.new() -> Machine {
   }
 }
 
-// Runs in simulated time, in which each instruction uses up one of `cycles`. It also stops once
-// `branch_limit` branches have been taken.
+// Runs in simulated time, in which each instruction, or each word of a `copy`, uses up one of
+// `cycles`. It also stops once `branch_limit` branches have been taken.
 pub fn Machine.run_for(edit self, code: Code, edit cycles: Size, branch_limit: Int) -> Exit? {
   claim cycles <= old cycles and identical(self, after_steps(old self, code, old cycles - cycles))
   claim leads_to(old self, self, code) by { steps_lead_on(old self, code, old cycles - cycles) }
@@ -297,7 +297,7 @@ inline fn Machine.stack_top(self) -> u32? {
   @memory.words[try WordAddress.of(@registers[program.stack_register])]
 }
 
-// The one word of memory that the next instruction may change, found without running it.
+// The one word of memory that the next step may change, found without running it.
 pub inline fn Machine.word_to_change(self, code: Code) -> WordAddress? {
   claim every address: WordAddress {
     result == address or stepped(self, code).memory.words[address] == @memory.words[address]

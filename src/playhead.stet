@@ -40,7 +40,8 @@ pub fn Playhead.new(program: Program, log: Log) -> Playhead {
   Playhead { program, machine, upcoming }
 }
 
-// Runs one instruction or enters a handler. At the last moment it changes nothing, and says why.
+// Runs one instruction or one word of a `copy`, or enters a handler. At the last moment it changes
+// nothing, and says why.
 pub inline fn Playhead.step(edit self) -> End? {
   claim @is_same_run(old self)
   claim (result is not none) == (old self).is_last()

@@ -12,7 +12,7 @@ pub type Register = u8 where it < register_count
 pub const zero_register: Register = 0
 pub const stack_register: Register = 15
 
-// What `in` can read.
+// What `input` can read.
 pub type Device = sensor | serial | noise
 
 // What can interrupt the program.

@@ -70,7 +70,7 @@ pub fn Stops.add_break(edit self, address: Address) {
   @suspicions[address] = :suspect
 }
 
-// Whether it's plain, without running it, that the machine's next instruction isn't a stop.
+// Whether it's plain, without running it, that the machine's next step isn't a stop.
 pub inline fn Stops.rules_out(self, machine: Machine, code: Code) -> Bool {
   claim if result and @is_for(code) { not @is_stop_between(machine, stepped(machine, code)) } by {
     prove every watched in @watches.all {
@@ -168,7 +168,7 @@ fn Watches.add(edit self, take named: Named) {
   @all.push(named)
 }
 
-// The word that the machine's next instruction may change, if it's a watched one.
+// The word that the machine's next step may change, if it's a watched one.
 inline fn Watches.word_at_risk(self, machine: Machine, code: Code) -> WordAddress? {
   claim if result is some(word) { @is_watched(:word(word)) }
   claim if machine.word_to_change(code) is some(word) and @is_watched(:word(word)) {

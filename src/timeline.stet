@@ -6,7 +6,7 @@ part proofs/timeline
 import ./machine { Position, is_later }
 import ./playhead { Playhead }
 import ./program { Address }
-import ./proofs/moments { is_in_order, moment }
+import ./proofs/moments { positions_rise, moment }
 import ./snapshots { Limits, Snapshots }
 import ./stops { Lookout, Stops }
 import ./things { Named, Thing }
@@ -85,7 +85,7 @@ pub fn Timeline.go_to(edit self, goal: Position) {
     moment(@here.program, @here.events(), earlier) is some(state)
       and is_later(goal, state.machine.position)
   } by {
-    is_in_order(@here.program, @here.events(), earlier, @here.steps - 1)
+    positions_rise(@here.program, @here.events(), earlier, @here.steps - 1)
   }
 
   @here = @snapshots.latest(kept => kept.machine.position.is_before(goal))
@@ -112,7 +112,7 @@ pub fn Timeline.to_next_stop(edit self) {
   var scout = copy @here
   _ = @snapshots.step(edit scout)
   found = pass_stop(edit scout, edit @snapshots, @stops, Int.max_value())
-  proof is_in_order(@here.program, @here.events(), @here.steps + 1, scout.steps)
+  proof positions_rise(@here.program, @here.events(), @here.steps + 1, scout.steps)
   match found {
     some(stop) => @seek(stop)
     none => @here = scout
@@ -158,7 +158,7 @@ fn Timeline.search_before(edit self, end: Size) {
     stretch.found.push(stop)
   }
 
-  proof is_in_order(@here.program, @here.events(), scout.steps + 1, @here.steps)
+  proof positions_rise(@here.program, @here.events(), scout.steps + 1, @here.steps)
   @searched = stretch
 }
 
@@ -202,7 +202,7 @@ fn pass_stop(edit scout: Playhead, edit snapshots: Snapshots, stops: Stops, end:
 fn Timeline.seek(edit self, steps: Size) {
   claim @has_only_moved(old self)
   claim if moment(@here.program, @here.events(), steps) is not none { @here.steps == steps } by {
-    is_in_order(@here.program, @here.events(), @here.steps + 1, steps)
+    positions_rise(@here.program, @here.events(), @here.steps + 1, steps)
   }
 
   nearest = @snapshots.latest(kept => kept.steps <= steps)

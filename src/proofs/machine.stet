@@ -3,7 +3,7 @@ part of machine
 
 pub spec fn is_later(later: Position, earlier: Position) -> Bool { distance(earlier, later) > 0 }
 
-// It's at least the number of instructions between the two.
+// It's at least the number of steps between the two.
 pub spec fn distance(from: Position, to: Position) -> Int {
   (to.branches - from.branches) * 65_536 + to.address - from.address
 }
@@ -78,7 +78,7 @@ pub proof fn leads_on(first: Machine, second: Machine, third: Machine, code: Cod
   if first.position != second.position { leads_on(stepped(first, code), second, third, code) }
 }
 
-// Counting instructions and running to a position are two ways to get the same state.
+// Counting steps and running to a position are two ways to get the same state.
 proof fn steps_lead_on(machine: Machine, code: Code, count: Int) {
   claim leads_to(machine, after_steps(machine, code, count), code)
 

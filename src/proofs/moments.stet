@@ -66,14 +66,14 @@ spec fn is_on_replay(state: State, program: Program, events: [Event]) -> Bool {
 }
 
 // No moment is missing before another, and each has a later position than the one before.
-pub proof fn is_in_order(program: Program, events: [Event], earlier: Int, later: Int) {
+pub proof fn positions_rise(program: Program, events: [Event], earlier: Int, later: Int) {
   decreases max(later - earlier, 0)
   claim if 0 <= earlier < later and moment(program, events, later) is some(second) {
     moment(program, events, earlier) is some(first)
       and is_later(second.machine.position, first.machine.position)
   }
 
-  if earlier < later { is_in_order(program, events, earlier, later - 1) }
+  if earlier < later { positions_rise(program, events, earlier, later - 1) }
 }
 
 // The last moment is where a replay stops, and every other comes before it.
