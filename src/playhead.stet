@@ -80,7 +80,10 @@ pub inline fn Playhead.skip(edit self, stops: Stops, end: Int) {
   code = @program.code
   goal = @upcoming.event.position
   var steps: Size = @steps
-  while steps < end and @machine.position.is_before(goal) and stops.rules_out(@machine, code) {
+
+  // Leaving the largest count to `step` saves a check for overflow on each pass.
+  last = min(end, 1 << 56)
+  while steps < last and @machine.position.is_before(goal) and stops.rules_out(@machine, code) {
     invariant identical(
       moment(@program, @upcoming.all, steps),
       some(State {
