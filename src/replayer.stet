@@ -278,12 +278,12 @@ inline fn last_quiet_branch(branches: BranchCount) -> BranchCount {
 }
 
 // A claim can't name a closure's calls, but it can name these two. This one gets only the output.
-fn output_byte<E>(byte: u8, listener: fn(Progress) fails E) fails E {
+inline fn output_byte<E>(byte: u8, listener: fn(Progress) fails E) fails E {
   call_listener(:printed(byte), listener)
 }
 
 // This one gets everything that the listener is told.
-fn call_listener<E>(progress: Progress, listener: fn(Progress) fails E) fails E {
+inline fn call_listener<E>(progress: Progress, listener: fn(Progress) fails E) fails E {
   listener(progress)
 }
 
